@@ -1,0 +1,16 @@
+test "the same sole lasts a light walker twelve times as long as a heavy one" {
+  sole = Sole(:yours(:stitched))
+  expect sole.days_left(2_000) == 1000
+  expect sole.days_left(24_000) == 84
+}
+
+test "a sole has something left until its very last step" {
+  nearly = Sole(:nicks(:pasteboard)).after(499_999)
+  expect nearly.percent_left() == 1 and not nearly.is_worn_through()
+  expect nearly.after(1).percent_left() == 0 and nearly.after(1).is_worn_through()
+  expect nearly.after(9_000) == nearly.after(1)
+}
+
+test "it doesn't matter how the steps are split up" (make: Make, first: u32, second: u32) {
+  expect Sole(make).after(first).after(second) == Sole(make).after(Int(first) + second)
+}
