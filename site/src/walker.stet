@@ -1,0 +1,206 @@
+// One walker's life: they wear a sole down, choose who mends it, wait, pay and remember.
+import ./calendar { Day, days_a_year }
+import ./choice { Count, Memory, Price, Quote, choose }
+import ./folk { Person }
+import ./soles { Grade, Sole, StickOn }
+
+// A yearly promise of dry feet. The day that it's signed is the first of its 365.
+pub data Promise { signed: Day, fee: Price, was_used: Bool }
+
+pub fn Promise.last_day(self) -> Int { @signed + days_a_year - 1 }
+
+// A repair that's waiting follows your standing orders, unless you've picked a grade for it.
+pub type Stage = waiting(picked: Grade?) | begun(grade: Grade, hours_left: Count)
+
+// A pair of shoes in your shop. Its price is fixed when it's brought in, and paid when it's done.
+pub data Ticket { brought: Day, price: Count, stage: Stage = :waiting(none) }
+
+pub type Deed =
+  | brought_in
+  | signed(fee: Price)
+  | renewed(fee: Price)
+  | lapsed
+  | chose_nick
+  | walked_out
+  | collected(grade: Grade, price: Count)
+
+// What a deed puts in your till.
+pub fn Deed.payment(self) -> Count {
+  match self {
+    :signed(fee) | :renewed(fee) => fee
+    :collected(_, price) => price
+    else => 0
+  }
+}
+
+pub type Walker {
+  pub readonly person: Person,
+  pub readonly sole: Sole,
+  pub readonly memory: Memory,
+  pub readonly promise: Promise? = none,
+  pub readonly ticket: Ticket? = none,
+  pub readonly paid_you: Count = 0,
+  pub readonly paid_nick: Count = 0,
+}
+  // Nobody's sole is replaced while there's wear left in it.
+  claim @ticket is none or @sole.is_worn_through()
+  // Nobody holds a promise and a bill at once.
+  claim if @promise is not none and @ticket is some(ticket) { ticket.price == 0 }
+
+pub fn Walker.new(person: Person) -> Walker {
+  // Since 37 and 80 have no common factor, this starts everyone at a different stage of wear.
+  eightieths = (Int(person) * 37 + 73) % 80
+  sole = Sole(:nicks(:pasteboard)).after(StickOn.pasteboard.life * eightieths / 80)
+  Walker { person, sole, memory: Memory(person) }
+}
+
+pub spec fn Walker.is_covered_on(self, day: Day) -> Bool {
+  @promise is some(promise) and day < promise.signed + 365
+}
+
+pub fn Walker.pass_day(edit self, today: Day, quote: Quote, stick_on: StickOn) -> List<Deed> {
+  claim @person == old @person
+  claim @paid_you == old @paid_you + result.sum(deed => deed.payment())
+  claim if old @sole.steps_left() > @person.pace { @sole == (old @sole).after(@person.pace) }
+  claim if old @sole.steps_left() <= @person.pace {
+    @ticket is not none or @sole == Sole(:nicks(stick_on))
+  }
+
+  claim if old @ticket is some(ticket) and @ticket is not none { @ticket == ticket }
+  claim if old @ticket is some(ticket) and ticket.price == 0 { @ticket == ticket }
+  claim if old @is_covered_on(today) {
+    @is_covered_on(today)
+      and @promise?.signed == old @promise?.signed
+      and @paid_you == old @paid_you
+      and @paid_nick == old @paid_nick
+      and (@ticket is not none) == (old @sole.steps_left() <= @person.pace)
+  }
+
+  var deeds = List<Deed>()
+  if @review_promise(today, quote) is some(deed) { deeds.push(deed) }
+  @walk()
+  if @ticket is some(ticket) {
+    if @keep_waiting(ticket, today, quote, stick_on) is some(deed) { deeds.push(deed) }
+  } else if @sole.is_worn_through() {
+    deeds.push(@seek_cobbler(today, quote, stick_on))
+  }
+
+  deeds
+}
+
+// On the morning after a promise's last day, they weigh it up afresh.
+fn Walker.review_promise(edit self, today: Day, quote: Quote) -> Deed? {
+  ended = try @promise
+  if today <= ended.last_day() { return none }
+
+  if not ended.was_used { @memory.idle_years += 1 }
+  if choose(quote, @memory, @person.temper) == :promise and quote.promise is some(fee) {
+    @sign(Promise { signed: today, fee, was_used: false })
+    return :renewed(fee)
+  }
+
+  @promise = none
+  :lapsed
+}
+
+// They learn how long a sole lasts when it wears through, or as it outlasts what they expected.
+fn Walker.walk(edit self) {
+  @sole = @sole.after(@person.pace)
+  days = max(1, @sole.days_worn(@person.pace))
+  has_hole = @sole.is_worn_through()
+  if has_hole { @memory.idle_years = 0 }
+
+  if @sole.is_yours() {
+    if has_hole or days > @memory.your_sole {
+      @memory.your_sole = days
+      @memory.is_guessing = false
+    }
+  } else if has_hole or days > @memory.nicks_sole {
+    @memory.nicks_sole = days
+  }
+}
+
+fn Walker.seek_cobbler(edit self, today: Day, quote: Quote, stick_on: StickOn) -> Deed {
+  proved require @sole.is_worn_through() and @ticket is none
+
+  if edit @promise is some(promise) {
+    promise.was_used = true
+    @ticket = Ticket { brought: today, price: 0 }
+    return :brought_in
+  }
+
+  match (choose(quote, @memory, @person.temper), quote.job, quote.promise) {
+    (:job, some(price), _) => {
+      @ticket = Ticket { brought: today, price }
+      :brought_in
+    }
+    (:promise, _, some(fee)) => {
+      @sign(Promise { signed: today, fee, was_used: true })
+      @ticket = Ticket { brought: today, price: 0 }
+      :signed(fee)
+    }
+    else => {
+      // A long wait at your shop is half forgotten with each visit to Nick's.
+      @memory.your_wait = max(1, @memory.your_wait / 2)
+      @visit_nick(quote.nicks, stick_on)
+      :chose_nick
+    }
+  }
+}
+
+// The wait so far is experience too. Someone who is to pay gives up once it makes Nick the better
+// choice, unless you've begun their repair.
+fn Walker.keep_waiting(
+  edit self,
+  ticket: Ticket,
+  today: Day,
+  quote: Quote,
+  stick_on: StickOn,
+) -> Deed? {
+  @memory.your_wait = max(@memory.your_wait, today - ticket.brought)
+  if ticket.stage is :begun(_, _) { return none }
+
+  agreed = Quote { nicks: quote.nicks, job: try Price.of(ticket.price), promise: none }
+  if choose(agreed, @memory, @person.temper) == :job { return none }
+
+  @visit_nick(quote.nicks, stick_on)
+  :walked_out
+}
+
+fn Walker.sign(edit self, promise: Promise) {
+  proved require if @ticket is some(ticket) { ticket.price == 0 }
+
+  @promise = promise
+  @paid_you += promise.fee
+}
+
+fn Walker.visit_nick(edit self, price: Price, stick_on: StickOn) {
+  @ticket = none
+  @sole = Sole(:nicks(stick_on))
+  @paid_nick += price
+}
+
+pub fn Walker.set_stage(edit self, stage: Stage) {
+  if edit @ticket is some(ticket) { ticket.stage = stage }
+}
+
+// Hands over a repair, if it's finished.
+pub fn Walker.collect(edit self, today: Day) -> Deed? {
+  claim if result is some(deed) {
+    old @ticket is some(ticket)
+      and ticket.stage is :begun(grade, 0)
+      and @sole == Sole(:yours(grade))
+      and deed.payment() == ticket.price
+      and @paid_you == old @paid_you + ticket.price
+  } else {
+    identical(self, old self)
+  }
+
+  ticket = try @ticket
+  :begun(grade, 0) = ticket.stage else return none
+  @ticket = none
+  @sole = Sole(:yours(grade))
+  @memory.your_wait = max(1, today - ticket.brought)
+  @paid_you += ticket.price
+  :collected(grade, ticket.price)
+}
