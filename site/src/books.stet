@@ -1,0 +1,66 @@
+// The shop's accounts, with a page for each month.
+import ./choice { Count }
+import ./walker { Deed }
+
+pub const opening_cash = 300
+
+pub type Expense = leather | tools | rent
+
+pub data Page {
+  jobs: Int = 0,
+  fees: Int = 0,
+  leather: Int = 0,
+  tools: Int = 0,
+  rent: Int = 0,
+  repairs: Int = 0,
+  walkouts: Int = 0,
+}
+
+spec fn taken(page: Page) -> Int { page.jobs + page.fees }
+spec fn gained(page: Page) -> Int { taken(page) - (page.leather + page.tools + page.rent) }
+
+pub fn Page.profit(self) -> Int {
+  claim result == gained(self)
+
+  @jobs + @fees - @leather - @tools - @rent
+}
+
+pub type Books {
+  pub readonly cash: Int = opening_cash,
+  pub readonly past: List<Page> = [],
+  pub readonly current: Page = Page {},
+}
+  // Every dollar in the till is accounted for on some page.
+  claim @cash == opening_cash + @past.sum(gained) + gained(@current)
+
+pub fn Books.new() -> Books { Books {} }
+
+pub fn Books.pages(self) -> List<Page> { @past + [@current] }
+
+pub spec fn Books.takings(self) -> Int { @past.sum(taken) + taken(@current) }
+
+pub fn Books.record(edit self, deed: Deed) {
+  claim @takings() == old @takings() + deed.payment()
+
+  @cash += deed.payment()
+  match deed {
+    :signed(fee) | :renewed(fee) => @current.fees += fee
+    :collected(_, price) => {
+      @current.jobs += price
+      @current.repairs += 1
+    }
+    :walked_out => @current.walkouts += 1
+    :brought_in | :lapsed | :chose_nick => {}
+  }
+}
+
+pub fn Books.pay(edit self, expense: Expense, amount: Count) {
+  @cash -= amount
+  match expense {
+    :leather => @current.leather += amount
+    :tools => @current.tools += amount
+    :rent => @current.rent += amount
+  }
+}
+
+pub fn Books.turn_page(edit self) { @past.push(replace(edit @current, Page {})) }
