@@ -1,0 +1,166 @@
+// The whole town, and the two ways in which it changes: a day passes, or you make a move. There's
+// no luck in either.
+import ./calendar { Day, Month }
+import ./choice { Count, Price, Quote }
+import ./folk { Person }
+import ./laws { had_a_fair_day, was_at_most_mended }
+import ./market { Lot }
+import ./orders { Order, Orders }
+import ./queue { Job }
+import ./shop { Shop, Tool }
+import ./soles { Grade, StickOn }
+import ./walker { Deed, Walker }
+
+pub const lease_years = 10
+pub const last_day = lease_years * calendar.days_a_year - 1
+pub const rent = 60
+pub const debt_limit = 300
+const diary_days = 30
+
+pub type Fate = trading | retired | evicted
+
+pub data Entry { day: Day, person: Person, deed: Deed }
+
+pub type Game {
+  pub readonly day: Day = 0,
+  pub readonly fate: Fate = :trading,
+  pub readonly walkers: List<Walker>,
+  pub readonly shop: Shop = Shop {},
+  pub readonly orders: Orders = Orders {},
+  pub readonly nicks_price: Price,
+  pub readonly diary: List<Entry> = [],
+}
+  claim @walkers.size == 80
+  // Your takings are exactly what the townsfolk have paid you.
+  claim @shop.books.takings() == @walkers.sum(walker => walker.paid_you)
+
+pub fn Game.new() -> Game {
+  walkers = Person.all.map(person => Walker(person))
+  Game { nicks_price: market.nicks_price(walkers.size), walkers }
+}
+
+pub fn Game.month(self) -> Month { calendar.month_of(@day) }
+pub fn Game.year(self) -> Int { calendar.year_of(@month()) }
+pub fn Game.walker(self, person: Person) -> read Walker { @walkers[Int(person)] }
+pub fn Game.quote_for(self, person: Person) -> Quote { @orders.quote(person.gait(), @nicks_price) }
+pub fn Game.stick_on(self) -> StickOn { market.nicks_stick_on(@year()) }
+pub fn Game.jobs(self) -> List<Job> { queue.jobs(@walkers, @orders) }
+pub fn Game.shod_count(self) -> Size { @walkers.count(walker => walker.sole.is_yours()) }
+pub fn Game.promise_count(self) -> Size { @walkers.count(walker => walker.promise is not none) }
+
+pub type Move = order(Order) | buy_leather(Lot) | buy_tool(Tool) | pick_grade(Person, Grade)
+
+pub fn Game.play(edit self, move: Move) {
+  // No move of yours can wear a sole, change a memory, cut a promise short or raise a bill.
+  claim every i, before in old @walkers {
+    @walkers[i].sole == before.sole
+      and @walkers[i].memory == before.memory
+      and @walkers[i].promise == before.promise
+      and @walkers[i].ticket?.price == before.ticket?.price
+      and @walkers[i].paid_you == before.paid_you
+  }
+
+  if @fate != :trading { return }
+  match move {
+    :order(:fit(_, _, grade)) | :pick_grade(_, grade) if not @shop.can_make(grade) => {}
+    :order(order) => @orders.apply(order)
+    :buy_leather(lot) => @shop.buy_leather(lot, @month())
+    :buy_tool(tool) => @shop.buy_tool(tool)
+    :pick_grade(person, grade) => {
+      edit walker = @walkers[Int(person)]
+      if walker.ticket?.stage is some(:waiting(_)) { walker.set_stage(:waiting(grade)) }
+    }
+  }
+}
+
+pub fn Game.pass_day(edit self) {
+  claim if old @fate == :trading { @day == old @day + 1 } else { identical(self, old self) }
+  claim if old @fate == :trading {
+    every i, before in old @walkers { had_a_fair_day(before, @walkers[i], @day) }
+  }
+
+  if @fate != :trading { return }
+  @day += 1
+  if @day == calendar.first_day(@month()) { @open_month() }
+  @walk_the_town()
+  @work_the_bench()
+  if @day + 1 == calendar.first_day(@month() + 1) { @close_month() }
+
+  oldest = @day - diary_days
+  @diary.retain(entry => entry.day > oldest)
+}
+
+// Nick counts his customers once a quarter, and sets his price by them.
+fn Game.open_month(edit self) {
+  @shop.books.turn_page()
+  if @month() % 3 == 0 {
+    @nicks_price = market.nicks_price(@walkers.size - @shod_count())
+  }
+}
+
+fn Game.close_month(edit self) {
+  @shop.books.pay(:rent, rent)
+  if @shop.books.cash < -debt_limit {
+    @fate = :evicted
+  } else if @day >= last_day {
+    @fate = :retired
+  }
+}
+
+fn Game.walk_the_town(edit self) {
+  claim @day == old @day
+  claim every i, before in old @walkers { had_a_fair_day(before, @walkers[i], @day) }
+
+  (day, stick_on) = (@day, @stick_on())
+  for i in 0..@walkers.size {
+    invariant @shop.books.takings() == @walkers.sum(walker => walker.paid_you)
+    invariant every done in 0..i { had_a_fair_day((old @walkers)[done], @walkers[done], day) }
+    invariant every later in i..80 { @walkers[later] == (old @walkers)[later] }
+
+    person = @walkers[i].person
+    quote = @quote_for(person)
+    deeds = @walkers[i].pass_day(day, quote, stick_on)
+    @shop.books.record_all(deeds)
+    @diary.append(deeds.map(deed => Entry { day, person, deed }))
+  }
+}
+
+// Shoes that came in today wait until tomorrow, which gives you the evening to pick their grade.
+fn Game.work_the_bench(edit self) {
+  claim @day == old @day
+  claim every i, before in old @walkers { was_at_most_mended(before, @walkers[i]) }
+
+  var hours = @shop.hours_a_day()
+  for job in @jobs() {
+    invariant @day == old @day
+    invariant every i, before in old @walkers { was_at_most_mended(before, @walkers[i]) }
+
+    if hours > 0 and job.ticket.brought < @day and not @lacks_leather_for(job) {
+      spent = min(hours, job.hours_left())
+      @work_on(job, spent)
+      hours -= spent
+    }
+  }
+}
+
+// A promised repair is never held up, since its leather is always rushed.
+pub fn Game.lacks_leather_for(self, job: Job) -> Bool {
+  claim if job.ticket.price == 0 { not result }
+
+  is_rushed = job.deal() == :promise or @orders.rushes_leather
+  not job.is_begun() and not is_rushed and @shop.leather < @shop.leather_for(job.grade)
+}
+
+fn Game.work_on(edit self, job: Job, hours: Count) {
+  claim @day == old @day
+  claim every i, before in old @walkers { was_at_most_mended(before, @walkers[i]) }
+
+  if not job.is_begun() { @shop.cut_leather(job.grade, @month()) }
+
+  edit walker = @walkers[Int(job.person)]
+  walker.set_stage(:begun(job.grade, job.hours_left() - hours))
+  if walker.collect(@day) is some(deed) {
+    @shop.books.record(deed)
+    @diary.push(Entry { day: @day, person: job.person, deed })
+  }
+}

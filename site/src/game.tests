@@ -1,0 +1,76 @@
+import ./helpers { fitting, game_with, pass_days }
+
+test "the mail carrier is the first customer, and the bench serves people in turn" {
+  var game = Game()
+  pass_days(edit game, 2)
+  expect game.jobs().map(job => (job.person, job.hours_left())) == [(:mabel, 10)]
+
+  // A day has 8 hours, so hers takes 8 and then 2, which leaves 6 for Ines.
+  pass_days(edit game, 2)
+  expect game.jobs()[..2].map(job => (job.person, job.hours_left())) == [(:ines, 4), (:emil, 10)]
+  expect game.walker(:mabel).sole.make == :yours(:stitched)
+  expect (game.shop.books.cash, game.shop.leather) == (318, 54)
+}
+
+test "a grade can be picked until the work begins, if you have the tool for it" {
+  var game = game_with([:order(:fit(:job, :heavy, :heirloom))])
+  pass_days(edit game, 2)
+  expect game.jobs()[0].grade == :stitched
+
+  game.play(:buy_tool(:awl))
+  game.play(:pick_grade(:mabel, :welted))
+  game.play(:pick_grade(:mabel, :heirloom))
+  game.pass_day()
+  game.play(:pick_grade(:mabel, :glued))
+  game.pass_day()
+  expect game.walker(:mabel).sole.make == :yours(:welted)
+}
+
+test "with a bare shelf, a paying job waits unless its leather is rushed" {
+  var game = Game { ..Game(), shop: Shop { leather: 2 } }
+  pass_days(edit game, 3)
+  expect game.jobs().all(job => not job.is_begun())
+
+  game.play(:order(:rush_leather(true)))
+  game.pass_day()
+  expect game.jobs()[0].is_begun() and game.shop.books.cash == 293
+}
+
+test "a promise is kept with no leather and no money" {
+  var game = game_with([:order(:offer_promise(true)), :order(:ask_fee(:heavy, 1))])
+  game.shop.leather = 0
+  game.shop.books.pay(:tools, 400)
+  pass_days(edit game, 4)
+  expect game.walker(:mabel).sole.is_yours() and game.walker(:mabel).paid_you == 1
+}
+
+test "rent falls due on a month's last day, and too much debt ends the lease" {
+  var game = game_with([:order(:take_jobs(false))])
+  pass_days(edit game, 28)
+  expect game.shop.books.cash == 300
+  game.pass_day()
+  expect game.shop.books.cash == 240
+
+  pass_days(edit game, 400)
+  expect (game.fate, game.shop.books.cash) == (:evicted, -360)
+  expect calendar.date_text(game.day) == "28 February, Year 1"
+}
+
+test "excellent work wins every customer, and then keeps them away" {
+  var game = game_with([:buy_tool(:press), :order(:charge(5))] + fitting(:job, :heirloom))
+  game.shop = Shop { leather: 1_000, tools: Tool.all.map(tool => tool) }
+  pass_days(edit game, 420)
+  expect game.shod_count() == 80 and game.nicks_price == 10
+  expect game.walkers.count(walker => walker.sole.days_left(walker.person.pace) > 365) > 60
+}
+
+test "whatever you do, a promise covers 365 days of repairs" (turns: List<(Move, u8)>) {
+  var game = game_with([:order(:offer_promise(true))])
+  pass_days(edit game, 2)
+  for (move, days) in turns {
+    game.play(move)
+    pass_days(edit game, min(Int(days), 366 - game.day))
+    mabel = game.walker(:mabel)
+    expect (mabel.paid_you, mabel.paid_nick, mabel.promise?.last_day()) == (80, 0, some(366))
+  }
+}

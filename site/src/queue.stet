@@ -1,0 +1,35 @@
+// The shoes in your shop, in the order that you'll mend them.
+import ./choice { Count }
+import ./folk { Person }
+import ./orders { Deal, Orders }
+import ./soles { Grade }
+import ./walker { Ticket, Walker }
+
+pub data Job { key person: Person, ticket: Ticket, grade: Grade }
+
+fn deal_of(ticket: Ticket) -> Deal {
+  if ticket.price == 0 { :promise } else { :job }
+}
+
+pub fn Job.deal(self) -> Deal { deal_of(@ticket) }
+pub fn Job.is_begun(self) -> Bool { @ticket.stage is :begun(_, _) }
+
+pub fn Job.hours_left(self) -> Count {
+  if @ticket.stage is :begun(_, hours) { hours } else { @grade.hours }
+}
+
+fn job_of(walker: Walker, orders: Orders) -> Job? {
+  ticket = try walker.ticket
+  grade = match ticket.stage {
+    :waiting(picked) => picked else orders.grade(deal_of(ticket), walker.person.gait())
+    :begun(begun, _) => begun
+  }
+
+  Job { person: walker.person, ticket, grade }
+}
+
+// You finish what you've begun, and then it's first come, first served.
+pub fn jobs(walkers: [Walker], orders: Orders) -> List<Job> {
+  found = walkers.filter_map(walker => job_of(walker, orders))
+  found.sorted_by(job => (not job.is_begun(), job.ticket.brought))
+}
