@@ -25,6 +25,18 @@ pub fn Page.profit(self) -> Int {
   @jobs + @fees - @leather - @tools - @rent
 }
 
+pub fn total(pages: [Page]) -> Page {
+  Page {
+    jobs: pages.sum(page => page.jobs),
+    fees: pages.sum(page => page.fees),
+    leather: pages.sum(page => page.leather),
+    tools: pages.sum(page => page.tools),
+    rent: pages.sum(page => page.rent),
+    repairs: pages.sum(page => page.repairs),
+    walkouts: pages.sum(page => page.walkouts),
+  }
+}
+
 pub type Books {
   pub readonly cash: Int = opening_cash,
   pub readonly past: List<Page> = [],

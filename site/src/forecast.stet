@@ -1,0 +1,108 @@
+// What's coming: the day on which each sole will wear through, and the trade that will follow.
+import ./books { Page }
+import ./calendar { Day, Month }
+import ./folk { Person }
+import ./game { Game }
+import ./soles { Grade, Make }
+import ./walker { Walker }
+
+pub const months_shown = 36
+const months_behind = 6
+const lease_months = game.lease_years * 12
+
+pub const boom_repairs = 12
+pub const drought_repairs = 2
+pub const drought_months = 3
+
+pub data Due { key person: Person, make: Make, day: Day }
+
+// This is none for shoes that are already in your shop.
+pub fn wears_through(walker: Walker, today: Day) -> Day? {
+  if walker.sole.is_worn_through() { return none }
+  today + walker.sole.days_left(walker.person.pace)
+}
+
+// Your own soles come first, so that they lie at the bottom of each pile.
+fn dues(town: Game) -> List<Due> {
+  found = town.walkers.filter_map(walker => {
+    some(Due {
+      person: walker.person,
+      make: walker.sole.make,
+      day: try wears_through(walker, town.day),
+    })
+  })
+
+  found.sorted_by(due => (due.make is :nicks(_), -due.make.life(), due.day))
+}
+
+fn first_month(town: Game) -> Month {
+  (town.month() - months_behind).clamp(0, lease_months - months_shown)
+}
+
+// The books as they'll stand at the end of the chart, or at the eviction if that comes first.
+pub data Outlook { pages: List<Page>, eviction: Day? }
+
+// The town has no luck in it, so playing on in a copy tells exactly what will happen if you keep
+// leather in stock and change nothing else.
+pub fn look_ahead(take town: Game) -> Outlook {
+  end = calendar.first_day(first_month(town) + months_shown) - 1
+  town.play(:order(:rush_leather(true)))
+  while town.day < end and town.fate == :trading {
+    if town.shop.leather < Grade.heirloom.leather { town.play(:buy_leather(:bundle)) }
+    town.pass_day()
+  }
+
+  Outlook {
+    pages: town.shop.books.pages(),
+    eviction: if town.fate == :evicted { town.day } else { none },
+  }
+}
+
+// The twelve months that begin with `from`, added up.
+pub fn Outlook.year_from(self, from: Month) -> Page {
+  books.total(@pages[min(from, @pages.size)..min(from + 12, @pages.size)])
+}
+
+// A month's `repairs` is none if the shop will have shut by then.
+pub data Column { key month: Month, dues: List<Due>, repairs: Int? }
+
+pub fn columns(town: Game, outlook: Outlook) -> List<Column> {
+  first = first_month(town)
+  var found = List.filled_by(months_shown, i => {
+    Column { month: first + i, dues: [], repairs: outlook.pages.get(first + i)?.repairs }
+  })
+
+  for due in dues(town) {
+    if edit found.get(calendar.month_of(due.day) - first) is some(column) { column.dues.push(due) }
+  }
+
+  found
+}
+
+pub table Trade | label: Str {
+  boom          | "Boom"
+  drought       | "Drought"
+}
+
+pub data Spell { trade: Trade, key from: Month, to: Month }
+
+pub fn Spell.months(self) -> Int { @to - @from + 1 }
+
+fn trade_of(column: Column) -> Trade? {
+  repairs = try column.repairs
+  if repairs >= boom_repairs { :boom } else if repairs <= drought_repairs { :drought } else { none }
+}
+
+pub fn spells(months: [Column]) -> List<Spell> {
+  var runs = List<Spell>()
+  for column in months {
+    trade = trade_of(column) else continue
+    if edit runs.last() is some(run) and run.trade == trade and run.to + 1 == column.month {
+      run.to = column.month
+    } else {
+      runs.push(Spell { trade, from: column.month, to: column.month })
+    }
+  }
+
+  runs.filter(run => run.trade == :boom or run.months() >= drought_months)
+}
