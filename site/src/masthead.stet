@@ -1,0 +1,56 @@
+// The bar along the top, with the date, the main figures and the clock's controls.
+import icons { Icon }
+import ./calendar
+import ./session { Speed }
+import ./words { dollars }
+
+pub view Masthead() {
+  live cash = session.town.shop.books.cash
+
+  <header class="masthead">
+    <h1><img src="/boot.svg" alt="" width="30" height="30"/>"Soles That Last"</h1>
+    <dl>
+      <div class="date">
+        <dt>"Ten-year lease"</dt><dd id="date">{calendar.date_text(session.town.day)}</dd>
+      </div>
+      <div><dt>"Till"</dt><dd id="till" class.owing={@cash < 0}>{dollars(@cash)}</dd></div>
+      <div><dt>"Leather"</dt><dd id="leather">"{session.town.shop.leather}"</dd></div>
+      <div><dt>"Your soles"</dt><dd id="shod">"{session.town.shod_count()} of 80"</dd></div>
+      <div><dt>"Promises"</dt><dd id="promises">"{session.town.promise_count()}"</dd></div>
+    </dl>
+    <ClockControls/>
+  </header>
+}
+
+view ClockControls() {
+  <div class="clock">
+    <button class="go" disabled={session.is_over} on.click={session.toggle_clock()}>
+      if session.is_running {
+        <Icon name={icons.pause}/>
+        "Pause"
+      } else {
+        <Icon name={icons.play}/>
+        "Play"
+      }
+    </button>
+    <div class="speeds" role="group" aria-label="Speed">
+      for speed in Speed.all {
+        <button
+          aria-label={speed.label}
+          data-tip="{speed.label}: {speed.days_a_second.to_fixed(0)} days a second"
+          aria-pressed={session.speed == speed}
+          on.click={session.set_speed(speed)}
+        >
+          {"›".repeat(Int(speed) + 1)}
+        </button>
+      }
+    </div>
+    <button
+      data-tip="Skips ahead until someone comes in, or by {session.longest_skip} days"
+      disabled={session.is_over}
+      on.click={session.skip_to_customer()}
+    >
+      "Next customer"
+    </button>
+  </div>
+}

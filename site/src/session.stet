@@ -1,0 +1,66 @@
+// The game that's being played, and the clock that runs it.
+import ./game { Game, Move }
+
+// Walkers are drawn at less than their true speed on a fast clock, or they would be a blur.
+pub table Speed | label: Str | days_a_second: F64 | bustle: F64 {
+  stroll        | "Stroll"   | 3.0                | 1.0
+  march         | "March"    | 10.0               | 1.8
+  sprint        | "Sprint"   | 40.0               | 3.5
+}
+
+pub const longest_skip = 30
+
+pub var town = Game()
+pub var is_running = false
+pub var speed = Speed.stroll
+
+// How long the walkers have been on the move, in seconds at a stroll. Only the map uses it.
+pub var stride = 0.0
+
+pub live is_over = @town.fate != :trading
+pub live month = @town.month()
+
+pub fn play(move: Move) { @town.play(move) }
+
+pub fn set_speed(chosen: Speed) { @speed = chosen }
+
+pub fn toggle_clock() {
+  if @is_running { pause() } else { @is_running = not @is_over }
+}
+
+fn pause() { @is_running = false }
+
+pub fn skip_to_customer() {
+  for _ in 0..longest_skip {
+    @stride += 1.0 / Speed.stroll.days_a_second
+    if not pass_day() or @town.jobs().any(job => job.ticket.brought == @town.day) { break }
+  }
+
+  pause()
+}
+
+// Returns false if the clock should stop for the player.
+fn pass_day() -> Bool {
+  @town.pass_day()
+  not @is_over
+}
+
+task run_clock {
+  run while @is_running
+
+  var days_owed = 0.0
+  var last_frame = await Window.next_frame()
+  loop {
+    now = await Window.next_frame()
+
+    // A hidden tab gets no frames, so a long gap counts as a short one.
+    seconds = min(now - last_frame, 250.0) / 1000.0
+    last_frame = now
+    @stride += seconds * @speed.bustle
+    days_owed += seconds * @speed.days_a_second
+    while days_owed >= 1.0 and @is_running {
+      days_owed -= 1.0
+      if not pass_day() { pause() }
+    }
+  }
+}

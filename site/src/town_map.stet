@@ -1,0 +1,83 @@
+// The town from above, with everyone out on their daily walk or queuing at your door.
+import ./calendar
+import ./folk { Person }
+import ./routes { Spot }
+import ./scenery { Scenery }
+import ./session
+import ./soles { Grade }
+import ./words { dollars, make_class }
+
+pub view TownMap() {
+  live season = calendar.name_of(session.month).season
+  live line = session.town.jobs().map(job => job.person)
+
+  <section class="panel town" aria-label="The town">
+    <svg
+      class="map season-{@season.name}"
+      class.running={session.is_running}
+      viewBox="0 0 {routes.width} {routes.height}"
+      role="img"
+      aria-label="The town in {@season.name}, with {@line.size} waiting at your shop"
+    >
+      <Scenery/>
+      <text id="nicks-price" x="648" y="236">"Only {dollars(session.town.nicks_price)}!"</text>
+      for person in Person.all {
+        <Figure person={person} place={@line.find(person)} line_length={@line.size}/>
+      }
+    </svg>
+    <Legend/>
+  </section>
+}
+
+view Figure(person: Person, place: Size?, line_length: Size) {
+  live sole = session.town.walker(person).sole
+  live has_promise = session.town.walker(person).promise is not none
+  live spot: Spot = match place {
+    some(number) => routes.queue_spot(number, line_length)
+    none => routes.walking_spot(person, session.stride)
+  }
+
+  <g
+    id="walker-{person.name}"
+    class="figure {make_class(@sole.make)} skin-{Int(person) * 7 % 4}"
+    class.queuing={place is not none}
+    transform="translate({@spot.x.to_fixed(1)} {@spot.y.to_fixed(1)})"
+    data-tip="{person.full_name}, {person.trade}"
+  >
+    <rect class="reach" x="-11" y="-30" width="22" height="38" rx="6"/>
+    if place is not none {
+      <ellipse class="puddle" cy="1" rx="9" ry="3.5"/>
+    } else {
+      <path class="tread" d="M-8 4h16"/>
+      <path class="tread left" d="M-8 4h{F64(@sole.percent_left() * 16) / 100.0}"/>
+    }
+    <path class="leg" d="M-2-8V0"/>
+    <path class="leg other" d="M2-8V0"/>
+    <path class="coat" d="M-6-6Q-6-19 0-19T6-6Z"/>
+    <circle class="head" cy="-22" r="4.2"/>
+    <path class="hair" d="M-4.4-22.5a4.4 4.4 0 0 1 8.8 0q-5-3-8.8 0"/>
+    if @has_promise { <Umbrella/> }
+  </g>
+}
+
+view Umbrella() {
+  <path class="umbrella" d="M5-12V-28M-8-28a11 8 0 0 1 22 0z"/>
+}
+
+view Legend() {
+  <ul class="legend" aria-label="Key to the colors">
+    <li class="muted">"Coats show soles:"</li>
+    <li><i class="make-nicks"></i>"Nick's"</li>
+    for grade in Grade.all {
+      <li><i class={make_class(:yours(grade))}></i>{grade.label}</li>
+    }
+    <li><svg viewBox="-9 -37 24 26" width="15" aria-hidden="true"><Umbrella/></svg>"Promise"</li>
+    <li>
+      <svg viewBox="-8 0 16 8" width="20" aria-hidden="true">
+        <path class="tread" d="M-8 4h16"/>
+        <path class="tread left" d="M-8 4h10"/>
+      </svg>
+      "Sole left"
+    </li>
+  </ul>
+}
