@@ -53,3 +53,6 @@ h3 { font-size: 1.08rem; }
 @media (max-width: 62rem) {
   .desk { grid-template: "town" "counter" "forecast" "records" / minmax(0, 1fr); padding: 0.5rem; }
 }
+
+.heading { align-items: baseline; display: flex; flex-wrap: wrap; gap: 0 0.8rem; justify-content: space-between; }
+.heading > span, .hint { color: var(--faded-ink); font-size: 0.8rem; line-height: 1.35; margin: 0; }

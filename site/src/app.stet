@@ -1,5 +1,6 @@
 // Soles That Last: a game about a cobbler whose best work keeps the customers away.
 import widgets/tooltips
+import ./counter { Counter }
 import ./masthead { Masthead }
 import ./town_map { TownMap }
 
@@ -8,6 +9,7 @@ view Page() {
     <Masthead/>
     <main class="desk">
       <TownMap/>
+      <Counter/>
     </main>
     <tooltips.Tooltips/>
   </div>

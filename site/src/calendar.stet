@@ -22,6 +22,8 @@ pub table MonthName | label: Str  | starts: Day | season: Season {
   march             | "March"     | 334         | :spring
 }
 
+pub fn MonthName.short(self) -> Text { @label.first_bytes(3) }
+
 pub fn name_of(month: Month) -> MonthName { MonthName.all[month % 12] }
 
 // Years are numbered from 1.
@@ -36,10 +38,10 @@ pub fn month_of(day: Day) -> Month {
 
 pub fn month_text(month: Month) -> Text { "{name_of(month).label}, Year {year_of(month)}" }
 
-pub fn date_text(day: Day) -> Text {
-  month = month_of(day)
-  "{day - first_day(month) + 1} {month_text(month)}"
-}
+pub fn day_of_month(day: Day) -> Int { day - first_day(month_of(day)) + 1 }
+
+pub fn date_text(day: Day) -> Text { "{day_of_month(day)} {month_text(month_of(day))}" }
+pub fn short_date_text(day: Day) -> Text { "{day_of_month(day)} {name_of(month_of(day)).short()}" }
 
 // A length of time, as roughly as someone would say it.
 pub fn span_text(days: Int) -> Text {

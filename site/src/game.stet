@@ -81,10 +81,10 @@ pub fn Game.pass_day(edit self) {
 
   if @fate != :trading { return }
   @day += 1
-  if @day == calendar.first_day(@month()) { @open_month() }
+  if calendar.day_of_month(@day) == 1 { @open_month() }
   @walk_the_town()
   @work_the_bench()
-  if @day + 1 == calendar.first_day(@month() + 1) { @close_month() }
+  if calendar.day_of_month(@day + 1) == 1 { @close_month() }
 
   oldest = @day - diary_days
   @diary.retain(entry => entry.day > oldest)
@@ -150,6 +150,8 @@ pub fn Game.lacks_leather_for(self, job: Job) -> Bool {
   is_rushed = job.deal() == :promise or @orders.rushes_leather
   not job.is_begun() and not is_rushed and @shop.leather < @shop.leather_for(job.grade)
 }
+
+pub fn Game.is_stalled(self) -> Bool { @jobs().any(job => @lacks_leather_for(job)) }
 
 fn Game.work_on(edit self, job: Job, hours: Count) {
   claim @day == old @day

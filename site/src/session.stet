@@ -41,8 +41,9 @@ pub fn skip_to_customer() {
 
 // Returns false if the clock should stop for the player.
 fn pass_day() -> Bool {
+  was_stalled = @town.is_stalled()
   @town.pass_day()
-  not @is_over
+  not @is_over and (was_stalled or not @town.is_stalled())
 }
 
 task run_clock {

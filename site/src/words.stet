@@ -1,8 +1,25 @@
 // How the page writes things.
 import ./soles { Make }
+import ./walker { Deed }
 
 pub fn dollars(amount: Int) -> Text {
   if amount < 0 { "−${(-amount).with_commas()}" } else { "${amount.with_commas()}" }
+}
+
+pub fn cents(amount: Int) -> Text { "${amount / 100}.{(amount % 100).zero_pad(2)}" }
+
+// This follows a person's name.
+pub fn deed_text(deed: Deed) -> Text {
+  match deed {
+    :brought_in => "brought in a worn pair"
+    :signed(fee) => "took your promise for {dollars(fee)}"
+    :renewed(fee) => "renewed for {dollars(fee)}"
+    :lapsed => "let your promise lapse"
+    :chose_nick => "went to Nick"
+    :walked_out => "gave up waiting, and went to Nick"
+    :collected(grade, 0) => "got {grade.name} soles, as promised"
+    :collected(grade, price) => "paid {dollars(price)} for {grade.name} soles"
+  }
 }
 
 // The class that gives a sole its color.

@@ -1,0 +1,75 @@
+// The shoes that are waiting, each with its own choice of sole, and the last month's callers.
+import ./calendar
+import ./queue { Job }
+import ./session
+import ./soles { Grade, Sole }
+import ./words { dollars, make_class }
+
+const diary_lines = 6
+
+pub view BenchTab() {
+  live jobs = session.town.jobs()
+  live hours = @jobs.sum(job => job.hours_left())
+
+  <header class="heading">
+    <h3>"On the bench"</h3>
+    <span id="workload">
+      "{@hours.with_noun("hour", "hours")} of work, at {session.town.shop.hours_a_day()} a day"
+    </span>
+  </header>
+  <div class="jobs" tabindex="-1">
+    if @jobs.is_empty() {
+      <p class="idle">"The bench is clear. Every foot in town is dry."</p>
+    }
+    for job in @jobs { <JobRow job={job}/> }
+  </div>
+  <Diary/>
+}
+
+view JobRow(job: Job) {
+  live person = job.person
+  live waited = session.town.day - job.ticket.brought
+
+  <div class="job {make_class(:yours(job.grade))}">
+    <div>
+      <b>{@person.full_name}</b>
+      <small>
+        {if job.deal() == :promise { "Promised" } else { "Pays {dollars(job.ticket.price)}" }}
+        if @waited == 0 { " · just in" } else { " · waited {calendar.span_text(@waited)}" }
+      </small>
+    </div>
+    if job.is_begun() {
+      <label class="progress">
+        "{job.grade.label}, {job.hours_left()} h to go"
+        <progress max={job.grade.hours} value={job.grade.hours - job.hours_left()}></progress>
+      </label>
+    } else {
+      <select
+        aria-label="Sole for {@person.full_name}"
+        value={job.grade}
+        on.change={session.play(:pick_grade(@person, value))}
+      >
+        for grade in Grade.all {
+          <option value={grade.name} disabled={not session.town.shop.can_make(grade)}>
+            "{grade.label}, {calendar.span_text(Sole(:yours(grade)).days_left(@person.pace))}"
+          </option>
+        }
+      </select>
+    }
+  </div>
+}
+
+view Diary() {
+  live entries = session.town.diary.reversed()
+
+  <h3>"Lately"</h3>
+  <ul class="diary">
+    if @entries.is_empty() { <li class="muted">"Nobody has needed a cobbler."</li> }
+    for i, entry in @entries[..min(diary_lines, @entries.size)] key i {
+      <li>
+        <span class="muted">"{calendar.short_date_text(entry.day)} "</span>
+        <span>"{entry.person.full_name} {words.deed_text(entry.deed)}"</span>
+      </li>
+    }
+  </ul>
+}

@@ -1,0 +1,31 @@
+// The panel where you run the shop.
+import widgets/tabs
+import ./bench_tab { BenchTab }
+import ./supplies_tab { SuppliesTab }
+
+table Tab  | label: Str {
+  bench    | "Bench"
+  supplies | "Supplies"
+}
+
+pub view Counter() {
+  var tab = Tab.bench
+
+  <section class="panel counter" aria-label="Your shop">
+    <tabs.Tabs
+      id="counter"
+      aria-label="Your shop"
+      items={Tab.all}
+      selected={@tab}
+      on.select={@tab = value}
+    >
+      view label(item) { {item.label} }
+    </tabs.Tabs>
+    <tabs.Panel id="counter" class="stack">
+      match @tab {
+        :bench => <BenchTab/>
+        :supplies => <SuppliesTab/>
+      }
+    </tabs.Panel>
+  </section>
+}
