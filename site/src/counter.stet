@@ -1,10 +1,14 @@
 // The panel where you run the shop.
 import widgets/tabs
 import ./bench_tab { BenchTab }
+import ./prices_tab { PricesTab }
+import ./soles_tab { SolesTab }
 import ./supplies_tab { SuppliesTab }
 
 table Tab  | label: Str {
   bench    | "Bench"
+  soles    | "Soles"
+  prices   | "Prices"
   supplies | "Supplies"
 }
 
@@ -24,6 +28,8 @@ pub view Counter() {
     <tabs.Panel id="counter" class="stack">
       match @tab {
         :bench => <BenchTab/>
+        :soles => <SolesTab/>
+        :prices => <PricesTab/>
         :supplies => <SuppliesTab/>
       }
     </tabs.Panel>

@@ -52,3 +52,60 @@ test "the clock stops when the leather runs out, and rushing it gets the bench g
   wait(1s)
   expect tab.is_visible("Pause")
 }
+
+test "a standing order reaches its own gait and deal, and no other" {
+  tab = open_tab("/")
+  tab.click("Soles")
+  expect tab.texts(css(".costs"))[2] == "10 h, 3 leather ($10.20)"
+  expect tab.is_disabled("Welted for heavy walkers, 9 months")
+  tab.click("Supplies")
+  tab.click("Buy the welting awl for $100")
+  tab.click("Soles")
+  tab.click("Welted for heavy walkers, 9 months")
+  tab.click("Nailed for light walkers, 8 months")
+  tab.click("Under promise")
+  tab.click("Glued for middling walkers, 2 months")
+  expect tab.texts(css(".grades [aria-pressed=true]")) == ["2 months", "16 months", "5 months"]
+
+  tab.click("Bench")
+  tab.click("Next customer")
+  expect tab.value("Sole for Mabel Trott") == "welted"
+  tab.click("Next customer")
+  expect tab.value("Sole for Ines Duarte") == "stitched"
+  expect tab.value("Sole for Emil Roth") == "nailed"
+}
+
+test "the poll follows the prices" {
+  tab = open_tab("/")
+  tab.click("Prices")
+  tab.type("A repair", "150")
+  expect tab.texts(css(".tally li")) == ["80 Quick Nick", "0 You, by the job", "0 You, by the year"]
+  tab.type("A repair", "2")
+  expect tab.texts(css(".tally b")) == ["0", "80", "0"]
+
+  tab.click("Charge by the job")
+  expect tab.is_disabled("A repair")
+  tab.click("Promise a year of dry feet")
+  tab.type("Light walkers", "150")
+  tab.type("Middling walkers", "150")
+  tab.type("Heavy walkers", "1")
+  expect tab.texts(css(".tally b")) == ["58", "0", "22"]
+  expect tab.count(css("#poll-heavy .vote-promise")) == 22
+}
+
+test "a promise is paid for at once, and stands when the offer is withdrawn" {
+  tab = open_tab("/")
+  tab.click("Prices")
+  tab.click("Promise a year of dry feet")
+  tab.click("Next customer")
+  expect tab.texts(css("#till, #promises")) == ["$380", "1"]
+  expect tab.count(css("#walker-mabel .umbrella")) == 1
+
+  tab.click("Promise a year of dry feet")
+  tab.click("Bench")
+  expect tab.texts(css(".job small")) == ["Promised · just in"]
+  tab.click("Next customer")
+  tab.click("Next customer")
+  expect tab.texts(css(".diary li"))[0] == "5 Apr Mabel Trott got stitched soles, as promised"
+  expect tab.texts(css("#till, #promises")) == ["$380", "1"]
+}

@@ -1,8 +1,8 @@
 // The whole town, and the two ways in which it changes: a day passes, or you make a move. There's
 // no luck in either.
 import ./calendar { Day, Month }
-import ./choice { Count, Price, Quote }
-import ./folk { Person }
+import ./choice { Choice, Count, Price, Quote }
+import ./folk { Gait, Person }
 import ./laws { had_a_fair_day, was_at_most_mended }
 import ./market { Lot }
 import ./orders { Order, Orders }
@@ -47,6 +47,12 @@ pub fn Game.stick_on(self) -> StickOn { market.nicks_stick_on(@year()) }
 pub fn Game.jobs(self) -> List<Job> { queue.jobs(@walkers, @orders) }
 pub fn Game.shod_count(self) -> Size { @walkers.count(walker => walker.sole.is_yours()) }
 pub fn Game.promise_count(self) -> Size { @walkers.count(walker => walker.promise is not none) }
+
+// Whom each walker of a gait would choose today, with like choices together.
+pub fn Game.leanings(self, gait: Gait) -> List<Choice> {
+  asked = @walkers.filter(walker => walker.person.gait() == gait)
+  asked.map(walker => walker.leaning(@quote_for(walker.person))).sorted_by(leaning => Int(leaning))
+}
 
 pub type Move = order(Order) | buy_leather(Lot) | buy_tool(Tool) | pick_grade(Person, Grade)
 

@@ -1,6 +1,6 @@
 // One walker's life: they wear a sole down, choose who mends it, wait, pay and remember.
 import ./calendar { Day, days_a_year }
-import ./choice { Count, Memory, Price, Quote, choose }
+import ./choice { Choice, Count, Memory, Price, Quote, choose }
 import ./folk { Person }
 import ./soles { Grade, Sole, StickOn }
 
@@ -54,6 +54,8 @@ pub fn Walker.new(person: Person) -> Walker {
   Walker { person, sole, memory: Memory(person) }
 }
 
+pub fn Walker.leaning(self, quote: Quote) -> Choice { choose(quote, @memory, @person.temper) }
+
 pub spec fn Walker.is_covered_on(self, day: Day) -> Bool {
   @promise is some(promise) and day < promise.signed + 365
 }
@@ -94,7 +96,7 @@ fn Walker.review_promise(edit self, today: Day, quote: Quote) -> Deed? {
   if today <= ended.last_day() { return none }
 
   if not ended.was_used { @memory.idle_years += 1 }
-  if choose(quote, @memory, @person.temper) == :promise and quote.promise is some(fee) {
+  if @leaning(quote) == :promise and quote.promise is some(fee) {
     @sign(Promise { signed: today, fee, was_used: false })
     return :renewed(fee)
   }
@@ -129,7 +131,7 @@ fn Walker.seek_cobbler(edit self, today: Day, quote: Quote, stick_on: StickOn) -
     return :brought_in
   }
 
-  match (choose(quote, @memory, @person.temper), quote.job, quote.promise) {
+  match (@leaning(quote), quote.job, quote.promise) {
     (:job, some(price), _) => {
       @ticket = Ticket { brought: today, price }
       :brought_in
@@ -161,7 +163,7 @@ fn Walker.keep_waiting(
   if ticket.stage is :begun(_, _) { return none }
 
   agreed = Quote { nicks: quote.nicks, job: try Price.of(ticket.price), promise: none }
-  if choose(agreed, @memory, @person.temper) == :job { return none }
+  if @leaning(agreed) == :job { return none }
 
   @visit_nick(quote.nicks, stick_on)
   :walked_out
