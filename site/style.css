@@ -16,6 +16,10 @@
   --loss: #b02a1e;
   --rain: #3f86c4;
   --nick: #5c9ba8;
+
+  /* The look's buttons and fills are gray unless they're told otherwise. */
+  --secondary: #f0e2c6;
+  --muted: #f6eddb;
 }
 
 body, .light { background: var(--parchment); color: var(--ink); }

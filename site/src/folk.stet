@@ -13,7 +13,7 @@ pub table Temper | label: Str  | horizon: Size | wet_day_cost: Size {
 pub table Gait | label: Str | range: Str       | typical: Pace {
   light        | "Light"    | "under 6,000"    | 4_000
   middling     | "Middling" | "6,000 to 9,999" | 8_000
-  heavy        | "Heavy"    | "10,000 and up"  | 14_000
+  heavy        | "Heavy"    | "10,000 or more" | 14_000
 }
 
 pub fn Person.gait(self) -> Gait {

@@ -42,8 +42,8 @@ fn first_month(town: Game) -> Month {
 // The books as they'll stand at the end of the chart, or at the eviction if that comes first.
 pub data Outlook { pages: List<Page>, eviction: Day? }
 
-// The town has no luck in it, so playing on in a copy tells exactly what will happen if you keep
-// leather in stock and change nothing else.
+// The town has no luck in it, so playing on in a copy tells exactly what will happen if you change
+// nothing, and buy leather by the bundle as you need it.
 pub fn look_ahead(take town: Game) -> Outlook {
   end = calendar.first_day(first_month(town) + months_shown) - 1
   town.play(:order(:rush_leather(true)))

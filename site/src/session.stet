@@ -1,4 +1,6 @@
 // The game that's being played, and the clock that runs it.
+import ./calendar
+import ./forecast
 import ./game { Game, Move }
 
 // Walkers are drawn at less than their true speed on a fast clock, or they would be a blur.
@@ -17,10 +19,20 @@ pub var speed = Speed.stroll
 // How long the walkers have been on the move, in seconds at a stroll. Only the map uses it.
 pub var stride = 0.0
 
+// The town at your latest move or the start of the month. The days since then were all foreseen,
+// so the outlook needn't be worked out again for them.
+var settled = Game()
+
+pub live outlook = forecast.look_ahead(@settled)
 pub live is_over = @town.fate != :trading
 pub live month = @town.month()
 
-pub fn play(move: Move) { @town.play(move) }
+pub fn play(move: Move) {
+  @town.play(move)
+  settle()
+}
+
+fn settle() { @settled = @town }
 
 pub fn set_speed(chosen: Speed) { @speed = chosen }
 
@@ -43,6 +55,7 @@ pub fn skip_to_customer() {
 fn pass_day() -> Bool {
   was_stalled = @town.is_stalled()
   @town.pass_day()
+  if calendar.day_of_month(@town.day) == 1 { settle() }
   not @is_over and (was_stalled or not @town.is_stalled())
 }
 

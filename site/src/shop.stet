@@ -8,7 +8,7 @@ import ./soles { Grade }
 pub table Tool | label: Str        | price: Size | effect: Str {
   lamp         | "Bench lamp"      | 60          | "Adds 2 hours to your working day."
   awl          | "Welting awl"     | 100         | "Lets you fit welted soles."
-  knife        | "Skiving knife"   | 220         | "Saves a piece of leather on a stitched sole or better."
+  knife        | "Skiving knife"   | 220         | "Saves 1 leather on stitched or better."
   press        | "Sole press"      | 240         | "Lets you fit heirloom soles."
   treadle      | "Treadle machine" | 400         | "Adds 6 hours of work to your day."
 }

@@ -28,7 +28,7 @@ pub view SolesTab() {
   <div class="grades">
     <span></span>
     for gait in Gait.all {
-      <div class="gait"><b>{gait.label}</b><small>"{gait.range} steps"</small></div>
+      <div class="gait"><b>{gait.label}</b><small>"{gait.range} steps a day"</small></div>
     }
     for grade in Grade.all { <GradeRow deal={@deal} grade={grade}/> }
   </div>

@@ -8,6 +8,15 @@ pub fn dollars(amount: Int) -> Text {
 
 pub fn cents(amount: Int) -> Text { "${amount / 100}.{(amount % 100).zero_pad(2)}" }
 
+// Names up to three, and counts the rest.
+pub fn some_of(names: [Text]) -> Text {
+  if names.size <= 3 {
+    names.join(", ")
+  } else {
+    "{names[..3].join(", ")} and {names.size - 3} more"
+  }
+}
+
 // This follows a person's name.
 pub fn deed_text(deed: Deed) -> Text {
   match deed {
@@ -32,5 +41,6 @@ pub table make_class(make: Make) -> Literal {
   :yours(:heirloom) => "make-heirloom"
 }
 
+expect some_of(["a", "b", "c", "d", "e"]) == "a, b, c and 2 more"
 expect dollars(12_345) == "$12,345"
 expect dollars(-60) == "−$60"

@@ -1,0 +1,153 @@
+// The forecast, drawn as a pile of soles on the month in which they'll wear through.
+import ./books { Page }
+import ./calendar { Month }
+import ./forecast { Column, Due, Spell }
+import ./game
+import ./session
+import ./words { dollars, make_class }
+
+const left = 28
+const column_width = 25
+const top = 22
+const floor = 162
+
+pub view ForecastChart() {
+  var pointed: Month? = none
+  live columns = forecast.columns(session.town, session.outlook)
+  live first = @columns[0].month
+  live tallest = @columns.map(column => max(column.dues.size, column.repairs else 0)).max() else 0
+  live scale = max(1, @tallest.ceil_div(10)) * 10
+
+  <section class="panel forecast" aria-label="Forecast">
+    <header class="heading"><h2>"Forecast of wearing soles"</h2><Key/></header>
+    <div class="scroller">
+      <svg
+        viewBox="0 0 930 192"
+        role="group"
+        aria-label="Soles and repairs by month"
+        on.mouseleave={@pointed = none}
+      >
+        for spell in forecast.spells(@columns) {
+          <Band spell={spell} x={x_of(spell.from - @first)}/>
+        }
+        <Axis scale={@scale}/>
+        for i, column in @columns {
+          <Pile
+            column={column}
+            x={x_of(i)}
+            unit={F64(floor - top) / F64(@scale)}
+            on.point={@pointed = column.month}
+          />
+        }
+        <path
+          class="today"
+          d="M{x_of(session.month - @first) + (calendar.day_of_month(session.town.day) - 1) * column_width / 31} {floor + 3}V{top - 3}"
+        />
+      </svg>
+    </div>
+    <p id="reading">
+      if @columns.first_where(column => column.month == @pointed) is some(column) {
+        {column_text(column, session.month)}
+      } else if session.is_over {
+        "The shop is shut, but the town walks on."
+      } else {
+        <Prospects/>
+      }
+    </p>
+  </section>
+}
+
+fn x_of(place: Int) -> Int { left + place * column_width }
+
+view Key() {
+  <span class="key">
+    <span><i class="make-stitched"></i>"One of your soles gives out"</span>
+    <span><i class="make-nicks"></i>"One of Nick's"</span>
+    <span><i class="trade"></i>"Your repairs, if nothing changes"</span>
+  </span>
+}
+
+view Axis(scale: Int) {
+  for half in 0..=2 {
+    y = floor - (floor - top) * half / 2
+    <path class="gridline" d="M{left} {y}H{x_of(forecast.months_shown)}"/>
+    <text class="count" x={left - 7} y={y + 4}>"{scale * half / 2}"</text>
+  }
+}
+
+view Band(spell: Spell, x: Int) {
+  live width = spell.months() * column_width
+
+  <g class="spell spell-{spell.trade.name}">
+    <rect x={x} width={@width} height={floor} rx="4"/>
+    <text x={x + @width / 2} y="14">
+      {spell.trade.label}
+      if spell.months() >= 6 { ", {spell.months()} months" }
+    </text>
+  </g>
+}
+
+view Pile(column: Column, x: Int, unit: F64, on.point) {
+  live height = F64(column.repairs else 0) * unit
+
+  <g
+    id="month-{column.month}"
+    class="pile"
+    class.past={column.month < session.month}
+    transform="translate({x} {floor})"
+    role="img"
+    aria-label={column_text(column, session.month)}
+    on.pointerenter={on.point()}
+  >
+    <rect class="reach" y={top - floor} width={column_width} height={floor - top + 18} rx="3"/>
+    <rect class="repairs" x="1.5" y={-@height} width="22" height={@height} rx="2"/>
+    for i, due in column.dues {
+      <Slab due={due} y={-F64(i + 1) * unit} thickness={unit}/>
+    }
+    <text x="12.5" y="14">{calendar.name_of(column.month).short()}</text>
+    if column.month % 12 == 0 {
+      <text class="year" x="2" y="28">"Year {calendar.year_of(column.month)}"</text>
+    }
+  </g>
+}
+
+// A sole seen from the side, with its heel on the left.
+view Slab(due: Due, y: F64, thickness: F64) {
+  <path
+    class="slab {make_class(due.make)}"
+    transform="translate(3.5 {y.to_fixed(2)}) scale(1 {(thickness / 10.0).to_fixed(3)})"
+    d="M0 1H18q0 8-4 8H11L7.5 6H6V9H0Z"
+  />
+}
+
+fn column_text(column: Column, now: Month) -> Text {
+  title = calendar.month_text(column.month)
+  repairs = (column.repairs else 0).with_noun("repair", "repairs")
+  if column.month < now { return "{title}: you made {repairs}." }
+
+  yours = column.dues.filter(due => due.make is :yours(_)).map(due => "the {due.person.trade}")
+  nicks = column.dues.size - yours.size
+  whose = if yours.is_empty() { "" } else { " ({words.some_of(yours)})" }
+  "{title}: {repairs} expected. Soles still to give out: {nicks} of Nick's and {yours.size} of yours{whose}."
+}
+
+view Prospects() {
+  "If you change nothing and keep leather in stock, "
+  if session.town.year() == game.lease_years {
+    "the rest of the lease, with this month, brings "
+    <Trade page={session.outlook.year_from(session.month)}/>
+  } else {
+    "these 12 months bring "
+    <Trade page={session.outlook.year_from(session.month)}/>
+    ", and the year after "
+    <Trade page={session.outlook.year_from(session.month + 12)}/>
+  }
+  "."
+  if session.outlook.eviction is some(day) {
+    <strong>" Buying it by the bundle, you'd be evicted on {calendar.date_text(day)}."</strong>
+  }
+}
+
+view Trade(page: Page) {
+  <b>"{dollars(page.jobs + page.fees)} for {page.repairs.with_noun("repair", "repairs")}"</b>
+}

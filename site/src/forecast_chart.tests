@@ -1,0 +1,46 @@
+import test_tabs { css, open_tab }
+import ./helpers
+
+with test_tabs
+
+test "a new sole joins the pile of the month in which it will wear through" {
+  tab = open_tab("/")
+  expect tab.count(css(".slab.make-nicks")) == 80
+  for _ in 0..3 { tab.click("Next customer") }
+
+  // Mabel's was fitted on 5 April, and lasts her 84 days, to 28 June.
+  expect tab.count(css(".slab.make-stitched")) == 1
+  expect tab.count(css("#month-2 .slab.make-stitched")) == 1
+  tab.hover(css("#month-2"))
+  expect tab.has_text(css("#reading"), "June, Year 1: ")
+  expect tab.has_text(css("#reading"), "and 1 of yours (the mail carrier).")
+}
+
+test "the forecast answers a change of price at once" {
+  tab = open_tab("/")
+  expect tab.count(css(".spell-boom")) > 0 and tab.count(css(".spell-drought")) == 0
+  tab.click("Prices")
+  tab.type("A repair", "150")
+  expect tab.texts(css(".spell")) == ["Drought, 11 months"]
+  expect tab.texts(css("#reading b")) == ["$0 for 0 repairs", "$0 for 0 repairs"]
+  expect tab.has_text(css("#reading"), "you'd be evicted on 28 February, Year 1.")
+}
+
+test "the bars and the totals are those of the town when it's played on" {
+  var town = helpers.game_with([:order(:rush_leather(true)), :order(:charge(22))])
+  helpers.pass_days(edit town, 729)
+  repairs = town.shop.books.pages().map(page => page.repairs)
+
+  tab = open_tab("/")
+  tab.click("Prices")
+  tab.type("A repair", "22")
+  years = [repairs[..12].sum(), repairs[12..].sum()]
+  expect tab.texts(css("#reading b"))
+    == years.map(count => "${(count * 22).with_commas()} for {count} repairs")
+
+  scale = tab.texts(css(".count"))[2].to_float() else panic("the axis has no number")
+  for month, count in repairs {
+    height = tab.attribute(css("#month-{month} .repairs"), "height")?.to_float() else -1.0
+    expect (height / 140.0 * scale).round() == F64(count)
+  }
+}
