@@ -23,7 +23,7 @@ pub data Memory {
   // How long the last sole from each cobbler lasted.
   your_sole: Days,
   nicks_sole: Days,
-  // How long they last waited at your shop. Nick keeps nobody waiting.
+  // How long they last waited at your shop, which fades. Nick keeps nobody waiting.
   your_wait: Count = 1,
   // How many promises in a row they've paid for without needing a repair.
   idle_years: Count = 0,

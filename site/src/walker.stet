@@ -80,6 +80,7 @@ pub fn Walker.pass_day(edit self, today: Day, quote: Quote, stick_on: StickOn) -
 
   var deeds = List<Deed>()
   if @review_promise(today, quote) is some(deed) { deeds.push(deed) }
+  @forgive(today)
   @walk()
   if @ticket is some(ticket) {
     if @keep_waiting(ticket, today, quote, stick_on) is some(deed) { deeds.push(deed) }
@@ -103,6 +104,12 @@ fn Walker.review_promise(edit self, today: Day, quote: Quote) -> Deed? {
 
   @promise = none
   :lapsed
+}
+
+// A wait is half forgotten twice a year. Each person has their own days for that, so that the town
+// doesn't change its mind all at once.
+fn Walker.forgive(edit self, today: Day) {
+  if today % 182 == 2 * Int(@person) { @memory.your_wait = max(1, @memory.your_wait / 2) }
 }
 
 // They learn how long a sole lasts when it wears through, or as it outlasts what they expected.
@@ -142,8 +149,6 @@ fn Walker.seek_cobbler(edit self, today: Day, quote: Quote, stick_on: StickOn) -
       :signed(fee)
     }
     else => {
-      // A long wait at your shop is half forgotten with each visit to Nick's.
-      @memory.your_wait = max(1, @memory.your_wait / 2)
       @visit_nick(quote.nicks, stick_on)
       :chose_nick
     }

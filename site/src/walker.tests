@@ -72,3 +72,10 @@ test "a paying customer gives up when the wait makes Nick cheaper" {
   expect walker.pass_day(20, by_job, :pasteboard) == [:walked_out]
   expect walker.paid_you == 0 and walker.paid_nick == 15
 }
+
+test "a long wait fades to a quarter in a year" {
+  memory = Memory { ..Memory(:ada), your_wait: 40 }
+  var walker = Walker { person: :ada, sole: Sole(:yours(:heirloom)), memory }
+  for day in 1..=365 { _ = walker.pass_day(day, by_job, :pasteboard) }
+  expect walker.memory.your_wait == 10 and walker.memory.your_sole == 365
+}
