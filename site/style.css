@@ -18,8 +18,8 @@
   --nick: #5c9ba8;
 
   /* The look's buttons and fills are gray unless they're told otherwise. */
-  --secondary: #f0e2c6;
-  --muted: #f6eddb;
+  --secondary: light-dark(#f6ead2, #2b211b);
+  --muted: light-dark(#f6eddb, #2b211b);
 }
 
 body, .light { background: var(--parchment); color: var(--ink); }
@@ -60,3 +60,5 @@ h3 { font-size: 1.08rem; }
 
 .heading { align-items: baseline; display: flex; flex-wrap: wrap; gap: 0 0.8rem; justify-content: space-between; }
 .heading > span, .hint { color: var(--faded-ink); font-size: 0.8rem; line-height: 1.35; margin: 0; }
+
+dialog { background: var(--paper); color: var(--ink); }

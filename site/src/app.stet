@@ -3,7 +3,9 @@ import widgets/tooltips
 import ./counter { Counter }
 import ./forecast_chart { ForecastChart }
 import ./masthead { Masthead }
+import ./session
 import ./town_map { TownMap }
+import ./walker_card { WalkerCard }
 
 view Page() {
   <div class="light">
@@ -13,6 +15,7 @@ view Page() {
       <Counter/>
       <ForecastChart/>
     </main>
+    if session.overlay is some(:card(person)) { <WalkerCard person={person}/> }
     <tooltips.Tooltips/>
   </div>
 }

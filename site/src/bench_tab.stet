@@ -3,6 +3,7 @@ import ./calendar
 import ./queue { Job }
 import ./session
 import ./soles { Grade, Sole }
+import ./walker_card { PersonLink }
 import ./words { dollars, make_class }
 
 const diary_lines = 6
@@ -32,7 +33,7 @@ view JobRow(job: Job) {
 
   <div class="job {make_class(:yours(job.grade))}">
     <div>
-      <b>{@person.full_name}</b>
+      <PersonLink person={@person}/>
       <small>
         {if job.deal() == :promise { "Promised" } else { "Pays {dollars(job.ticket.price)}" }}
         if @waited == 0 { " · just in" } else { " · waited {calendar.span_text(@waited)}" }

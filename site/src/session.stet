@@ -1,5 +1,6 @@
 // The game that's being played, and the clock that runs it.
 import ./calendar
+import ./folk { Person }
 import ./forecast
 import ./game { Game, Move }
 
@@ -12,9 +13,13 @@ pub table Speed | label: Str | days_a_second: F64 | bustle: F64 {
 
 pub const longest_skip = 30
 
+// A dialog that's over the page. The clock waits while one is open.
+pub type Overlay = card(Person)
+
 pub var town = Game()
 pub var is_running = false
 pub var speed = Speed.stroll
+pub var overlay: Overlay? = none
 
 // How long the walkers have been on the move, in seconds at a stroll. Only the map uses it.
 pub var stride = 0.0
@@ -33,6 +38,9 @@ pub fn play(move: Move) {
 }
 
 fn settle() { @settled = @town }
+
+pub fn meet(person: Person) { @overlay = :card(person) }
+pub fn close_overlay() { @overlay = none }
 
 pub fn set_speed(chosen: Speed) { @speed = chosen }
 
@@ -60,7 +68,7 @@ fn pass_day() -> Bool {
 }
 
 task run_clock {
-  run while @is_running
+  run while @is_running and @overlay is none
 
   var days_owed = 0.0
   var last_frame = await Window.next_frame()

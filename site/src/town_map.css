@@ -15,7 +15,9 @@
 .head { fill: var(--skin); }
 .hair { fill: var(--hair); }
 .coat { fill: var(--sole); stroke: #3a221890; stroke-width: 0.8; }
+.figure { cursor: pointer; }
 .reach { fill: transparent; }
+.figure:hover .reach { fill: #fffb; }
 .puddle { fill: var(--rain); opacity: 0.55; }
 .umbrella { fill: #ffd23e; stroke: #6b4a12; stroke-linejoin: round; }
 .tread { stroke: #3a221830; stroke-width: 2.6; }
