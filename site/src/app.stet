@@ -3,6 +3,7 @@ import widgets/tooltips
 import ./counter { Counter }
 import ./forecast_chart { ForecastChart }
 import ./masthead { Masthead }
+import ./records { Records }
 import ./session
 import ./town_map { TownMap }
 import ./walker_card { WalkerCard }
@@ -14,6 +15,7 @@ view Page() {
       <TownMap/>
       <Counter/>
       <ForecastChart/>
+      <Records/>
     </main>
     if session.overlay is some(:card(person)) { <WalkerCard person={person}/> }
     <tooltips.Tooltips/>

@@ -1,4 +1,5 @@
 // The shop's accounts, with a page for each month.
+import fields
 import ./choice { Count }
 import ./walker { Deed }
 
@@ -15,6 +16,8 @@ pub data Page {
   repairs: Int = 0,
   walkouts: Int = 0,
 }
+
+pub Page is fields.Fields
 
 spec fn taken(page: Page) -> Int { page.jobs + page.fees }
 spec fn gained(page: Page) -> Int { taken(page) - (page.leather + page.tools + page.rent) }

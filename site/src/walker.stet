@@ -7,7 +7,7 @@ import ./soles { Grade, Sole, StickOn }
 // A yearly promise of dry feet. The day that it's signed is the first of its 365.
 pub data Promise { signed: Day, fee: Price, was_used: Bool }
 
-pub fn Promise.last_day(self) -> Int { @signed + days_a_year - 1 }
+pub fn Promise.last_day(self) -> Day { @signed + days_a_year - 1 }
 
 // A repair that's waiting follows your standing orders, unless you've picked a grade for it.
 pub type Stage = waiting(picked: Grade?) | begun(grade: Grade, hours_left: Count)
