@@ -10,7 +10,7 @@ const diary_lines = 6
 
 pub view BenchTab() {
   live jobs = session.town.jobs()
-  live hours = @jobs.sum(job => job.hours_left())
+  live hours = session.town.hours_of_work()
 
   <header class="heading">
     <h3>"On the bench"</h3>

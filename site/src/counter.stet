@@ -1,6 +1,7 @@
 // The panel where you run the shop.
 import widgets/tabs
 import ./bench_tab { BenchTab }
+import ./crispin { Crispin }
 import ./prices_tab { PricesTab }
 import ./soles_tab { SolesTab }
 import ./supplies_tab { SuppliesTab }
@@ -16,6 +17,7 @@ pub view Counter() {
   var tab = Tab.bench
 
   <section class="panel counter" aria-label="Your shop">
+    <Crispin/>
     <tabs.Tabs
       id="counter"
       aria-label="Your shop"

@@ -109,3 +109,14 @@ test "a promise is paid for at once, and stands when the offer is withdrawn" {
   expect tab.texts(css(".diary li"))[0] == "5 Apr Mabel Trott got stitched soles, as promised"
   expect tab.texts(css("#till, #promises")) == ["$380", "1"]
 }
+
+test "Crispin says why the clock stopped, and has leather to hand" {
+  tab = open_tab("/")
+  tab.click("Sprint")
+  tab.click("Play")
+  wait(1s)
+  expect tab.has_text(css("#advice"), "short of leather")
+  tab.click("Buy 40 for $136")
+  expect tab.texts(css("#leather")) == ["40"]
+  expect not tab.has_text(css("#advice"), "short of leather")
+}

@@ -45,6 +45,7 @@ pub fn Game.walker(self, person: Person) -> read Walker { @walkers[Int(person)] 
 pub fn Game.quote_for(self, person: Person) -> Quote { @orders.quote(person.gait(), @nicks_price) }
 pub fn Game.stick_on(self) -> StickOn { market.nicks_stick_on(@year()) }
 pub fn Game.jobs(self) -> List<Job> { queue.jobs(@walkers, @orders) }
+pub fn Game.hours_of_work(self) -> Int { @jobs().sum(job => job.hours_left()) }
 pub fn Game.shod_count(self) -> Size { @walkers.count(walker => walker.sole.is_yours()) }
 pub fn Game.promise_count(self) -> Size { @walkers.count(walker => walker.promise is not none) }
 
@@ -52,6 +53,10 @@ pub fn Game.promise_count(self) -> Size { @walkers.count(walker => walker.promis
 pub fn Game.leanings(self, gait: Gait) -> List<Choice> {
   asked = @walkers.filter(walker => walker.person.gait() == gait)
   asked.map(walker => walker.leaning(@quote_for(walker.person))).sorted_by(leaning => Int(leaning))
+}
+
+pub fn Game.votes_for(self, option: Choice) -> Size {
+  @walkers.count(walker => walker.leaning(@quote_for(walker.person)) == option)
 }
 
 pub type Move = order(Order) | buy_leather(Lot) | buy_tool(Tool) | pick_grade(Person, Grade)

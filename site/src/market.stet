@@ -46,7 +46,7 @@ pub table nicks_stick_on(year: Int) -> StickOn {
 
 // What the town is saying, which gives a year's warning of each change above.
 pub table gossip(year: Int) -> Str {
-  1    => "A new cobbler has opened, across the square from Quick Nick."
+  1    => "Quick Nick's soles are pasteboard, but he's cheap and he keeps nobody waiting. The more customers you take, the lower he'll go."
   2    => "Cattle are scarce. Leather will be very dear next year."
   3    => "Leather is very dear, and Nick has ordered rubber for next year."
   4    => "Nick now fits rubber, which outlasts his pasteboard. Hides will be cheap next year."
@@ -55,5 +55,5 @@ pub table gossip(year: Int) -> Str {
   7    => "Nick now fits crepe, his best yet. Leather will be very dear next year."
   8    => "A flood at the tannery has made leather very dear."
   9    => "The tannery has dried out, and its prices are back to normal."
-  else => "This is the last year of the cobbler's lease."
+  else => "It's your last year. Whoever comes after you will want paying for any promises that are left."
 }

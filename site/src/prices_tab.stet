@@ -63,20 +63,18 @@ view PriceSlider(label: Str, price: Tag, is_offered: Bool, on.pick: Tag) {
 }
 
 view Poll() {
-  live leanings = Gait.all.map(gait => session.town.leanings(gait))
-
   <h3>"Whom they'd choose today"</h3>
   <div class="poll">
     for gait in Gait.all {
       <span>{gait.label}</span>
       <div id="poll-{gait.name}" class="votes">
-        for i, leaning in @leanings[Int(gait)] key i { <i class="vote-{leaning.name}"></i> }
+        for i, leaning in session.town.leanings(gait) key i { <i class="vote-{leaning.name}"></i> }
       </div>
     }
   </div>
   <ul class="tally">
     for choice in Choice.all {
-      votes = @leanings.sum(group => group.count(leaning => leaning == choice))
+      votes = session.town.votes_for(choice)
       <li class="vote-{choice.name}"><b>"{votes} "</b>{choice.label}</li>
     }
   </ul>
