@@ -6,6 +6,7 @@ import ./orders { Deal, Tag }
 
 pub table Advice | is_urgent: Bool | text: Str {
   welcome        | false           | "The shop's yours for ten years, at $60 a month. Good work wins this town over, but a sole that lasts keeps its owner away. Press Play, and watch the forecast."
+  shut           | false           | "That's the shutters down. Every sole wears out in the end."
   no_leather     | true            | "You're short of leather, and paying customers won't wait for ever."
   in_debt        | true            | "The till is overdrawn. Owe more than $300 once the month's rent is paid, and you're out."
   bare_shelf     | false           | "The shelf is all but bare, and rushed leather costs double. Stock up under Supplies."
@@ -17,7 +18,7 @@ pub table Advice | is_urgent: Bool | text: Str {
 }
 
 pub fn for_town(town: Game) -> Advice? {
-  if town.fate != :trading { return none }
+  if town.fate != :trading { return :shut }
   if town.day == 0 { return :welcome }
   if town.is_stalled() { return :no_leather }
   if town.shop.books.cash < 0 { return :in_debt }

@@ -15,7 +15,7 @@ test "Crispin speaks to what's wrong" {
   expect advice_after([:order(:charge(10))], 1) == :below_cost
   expect advice_after([:order(:charge(60))], 1) == :unpopular
   expect advice_after([:order(:charge(60))], 200) == :in_debt
-  expect advice_after([:order(:charge(60))], 400) is none
+  expect advice_after([:order(:charge(60))], 400) == :shut
 }
 
 test "once the town knows your work, he tells you to charge for it" {

@@ -1,6 +1,8 @@
 // Soles That Last: a game about a cobbler whose best work keeps the customers away.
+import widgets/toasts
 import widgets/tooltips
 import ./counter { Counter }
+import ./ending { Ending }
 import ./forecast_chart { ForecastChart }
 import ./masthead { Masthead }
 import ./records { Records }
@@ -17,7 +19,12 @@ view Page() {
       <ForecastChart/>
       <Records/>
     </main>
-    if session.overlay is some(:card(person)) { <WalkerCard person={person}/> }
+    match session.overlay {
+      some(:card(person)) => <WalkerCard person={person}/>
+      some(:ending) => <Ending/>
+      none => {}
+    }
+    <toasts.ToastList/>
     <tooltips.Tooltips/>
   </div>
 }

@@ -1,3 +1,3 @@
 .counter { align-self: stretch; grid-area: counter; }
 .counter :global([role="tab"]) { flex: 1; justify-content: center; }
-.stack { --gap: 0.55rem; padding-top: 0.8rem; }
+.stack { --gap: 0.55rem; border: 0; margin: 0; min-width: 0; padding: 0.8rem 0 0; }

@@ -3,6 +3,7 @@ import widgets/tabs
 import ./bench_tab { BenchTab }
 import ./crispin { Crispin }
 import ./prices_tab { PricesTab }
+import ./session
 import ./soles_tab { SolesTab }
 import ./supplies_tab { SuppliesTab }
 
@@ -27,13 +28,15 @@ pub view Counter() {
     >
       view label(item) { {item.label} }
     </tabs.Tabs>
-    <tabs.Panel id="counter" class="stack">
-      match @tab {
-        :bench => <BenchTab/>
-        :soles => <SolesTab/>
-        :prices => <PricesTab/>
-        :supplies => <SuppliesTab/>
-      }
+    <tabs.Panel id="counter">
+      <fieldset class="stack" disabled={session.is_over}>
+        match @tab {
+          :bench => <BenchTab/>
+          :soles => <SolesTab/>
+          :prices => <PricesTab/>
+          :supplies => <SuppliesTab/>
+        }
+      </fieldset>
     </tabs.Panel>
   </section>
 }

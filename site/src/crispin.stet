@@ -13,6 +13,13 @@ pub view Crispin() {
       <b>"Old Crispin, retired cobbler"</b>
       <p id="advice">{@said?.text else market.gossip(session.town.year())}</p>
       if @said is some(:no_leather) { <Remedies/> }
+      if @said is some(:shut) {
+        <div class="remedies">
+          <button class="small primary" on.click={session.show(:ending)}>
+            "See the reckoning"
+          </button>
+        </div>
+      }
     </div>
   </aside>
 }

@@ -6,18 +6,20 @@ import ./books { Page }
 import ./calendar { Day }
 import ./folk { Person }
 import ./forecast
+import ./medal_shelf { MedalShelf }
 import ./session
 import ./walker { Walker }
 import ./walker_card { PersonLink }
 import ./words { dollars }
 
 table Tab   | label: Str {
+  medals    | "Medals"
   ledger    | "Ledger"
   townsfolk | "Townsfolk"
 }
 
 pub view Records() {
-  var tab = Tab.ledger
+  var tab = Tab.medals
 
   <section class="panel records" aria-label="Records">
     <tabs.Tabs
@@ -31,6 +33,7 @@ pub view Records() {
     </tabs.Tabs>
     <tabs.Panel id="records" class="sheet">
       match @tab {
+        :medals => <MedalShelf/>
         :ledger => <Ledger/>
         :townsfolk => <Townsfolk/>
       }

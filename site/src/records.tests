@@ -4,6 +4,7 @@ with test_tabs
 
 test "the ledger has each sum under its own heading, and they come to the till" {
   tab = open_tab("/")
+  tab.click("Ledger")
   tab.click("Supplies")
   tab.click("Buy 40 pieces for $136")
   tab.click("Buy the bench lamp for $60")

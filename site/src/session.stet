@@ -1,5 +1,7 @@
 // The game that's being played, and the clock that runs it.
+import widgets/toasts
 import ./calendar
+import ./career { Medal }
 import ./folk { Person }
 import ./forecast
 import ./game { Game, Move }
@@ -14,9 +16,10 @@ pub table Speed | label: Str | days_a_second: F64 | bustle: F64 {
 pub const longest_skip = 30
 
 // A dialog that's over the page. The clock waits while one is open.
-pub type Overlay = card(Person)
+pub type Overlay = card(Person) | ending
 
 pub var town = Game()
+pub var medals: List<Medal> = []
 pub var is_running = false
 pub var speed = Speed.stroll
 pub var overlay: Overlay? = none
@@ -34,12 +37,30 @@ pub live month = @town.month()
 
 pub fn play(move: Move) {
   @town.play(move)
+  award_medals()
   settle()
 }
 
 fn settle() { @settled = @town }
 
-pub fn meet(person: Person) { @overlay = :card(person) }
+pub fn start_over() {
+  @town = Game()
+  @medals = []
+  @overlay = none
+  pause()
+  settle()
+}
+
+fn award_medals() {
+  for medal in Medal.all {
+    if not @medals.has(medal) and medal.is_earned(@town) {
+      @medals.push(medal)
+      toasts.show("You won a medal: {medal.title}", kind: :success)
+    }
+  }
+}
+
+pub fn show(chosen: Overlay) { @overlay = chosen }
 pub fn close_overlay() { @overlay = none }
 
 pub fn set_speed(chosen: Speed) { @speed = chosen }
@@ -63,6 +84,8 @@ pub fn skip_to_customer() {
 fn pass_day() -> Bool {
   was_stalled = @town.is_stalled()
   @town.pass_day()
+  award_medals()
+  if @is_over { show(:ending) }
   if calendar.day_of_month(@town.day) == 1 { settle() }
   not @is_over and (was_stalled or not @town.is_stalled())
 }

@@ -43,7 +43,7 @@ view Figure(person: Person, place: Size?, line_length: Size) {
     class.queuing={place is not none}
     transform="translate({@spot.x.to_fixed(1)} {@spot.y.to_fixed(1)})"
     data-tip="{person.full_name}, {person.trade}"
-    on.click={session.meet(person)}
+    on.click={session.show(:card(person))}
   >
     <rect class="reach" x="-11" y="-30" width="22" height="38" rx="6"/>
     if place is not none {

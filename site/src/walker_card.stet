@@ -10,7 +10,7 @@ import ./walker { Walker }
 import ./words { dollars, make_class }
 
 pub view PersonLink(person: Person) {
-  <button class="link" on.click={session.meet(person)}>{person.full_name}</button>
+  <button class="link" on.click={session.show(:card(person))}>{person.full_name}</button>
 }
 
 pub view WalkerCard(person: Person) {

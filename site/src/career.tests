@@ -1,0 +1,63 @@
+import ./game { Move }
+import ./helpers { fitting, game_with, pass_days }
+
+// Plays a whole lease. A move that can't be afforded yet is tried again each day.
+fn play_out(opening: [Move], later: [Move]) -> Game {
+  var town = game_with([:order(:rush_leather(true))])
+  while town.fate == :trading {
+    for move in opening { town.play(move) }
+    if town.day >= 250 {
+      for move in later { town.play(move) }
+    }
+
+    if town.shop.leather < 8 { town.play(:buy_leather(:side)) }
+    town.pass_day()
+  }
+
+  town
+}
+
+test "both ways of charging can prosper, and giving away your best work can't" {
+  by_job = play_out([], [:order(:charge(36)), :buy_tool(:knife)])
+  expect rank_of(fortune(by_job)) == :well_heeled
+  expect by_job.day == 3649 and by_job.fate == :retired
+  expect till_history(by_job).size == 121 and till_history(by_job).last() == fortune(by_job)
+
+  by_year = play_out(
+    [
+      :order(:offer_promise(true)), :order(:take_jobs(false)), :buy_tool(:awl), :buy_tool(:treadle),
+      :buy_tool(:knife), :order(:fit(:promise, :heavy, :welted)), :order(:ask_fee(:heavy, 90)),
+      :order(:ask_fee(:middling, 55)),
+    ],
+    [],
+  )
+  expect rank_of(fortune(by_year)) == :well_heeled
+  expect play_out([:buy_tool(:awl)] + fitting(:job, :welted), []).fate == :evicted
+}
+
+test "a fee is earned a day at a time" {
+  var town = game_with([:order(:offer_promise(true))])
+  pass_days(edit town, 2)
+  expect (owed_for_promises(town), fortune(town)) == (79, 301)
+
+  town.play(:order(:offer_promise(false)))
+  pass_days(edit town, 291)
+  expect owed_for_promises(town) == 16  // A fifth of Mabel's year is left.
+}
+
+test "no medal comes free" { expect Medal.all.all(medal => not medal.is_earned(Game())) }
+
+test "heirlooms for all win the medals for being too good" {
+  var town = game_with(
+    [
+      :buy_tool(:press), :order(:offer_promise(true)), :order(:take_jobs(false)),
+      :order(:ask_fee(:light, 15)),
+    ] + fitting(:promise, :heirloom)
+  )
+  pass_days(edit town, 310)
+  expect Medal.all.filter(medal => medal.is_earned(town))
+    == [:first_pair, :popular, :umbrellas, :too_good, :overdue]
+}
+
+expect rank_of(-200) == :down_at_heel
+expect rank_of(19_999) == :well_heeled and rank_of(20_000) == :legend
