@@ -1,5 +1,6 @@
 // The shop's accounts, with a page for each month.
 import fields
+import json { Json }
 import ./choice { Count }
 import ./walker { Deed }
 
@@ -19,8 +20,12 @@ pub data Page {
 
 pub Page is fields.Fields
 
-spec fn taken(page: Page) -> Int { page.jobs + page.fees }
-spec fn gained(page: Page) -> Int { taken(page) - (page.leather + page.tools + page.rent) }
+// These four are for the claims. They're also run on a saved game as it's read, so they add up in
+// an i128, which no page can overflow.
+fn taken(page: Page) -> i128 { i128(page.jobs) + page.fees }
+fn gained(page: Page) -> i128 { taken(page) - (i128(page.leather) + page.tools + page.rent) }
+fn all_taken(pages: [Page]) -> i128 { pages.sum(taken) }
+fn all_gained(pages: [Page]) -> i128 { pages.sum(gained) }
 
 pub fn Page.profit(self) -> Int {
   claim result == gained(self)
@@ -46,13 +51,13 @@ pub type Books {
   pub readonly current: Page = Page {},
 }
   // Every dollar in the till is accounted for on some page.
-  claim @cash == opening_cash + @past.sum(gained) + gained(@current)
+  claim @cash == opening_cash + all_gained(@past) + gained(@current)
 
 pub fn Books.new() -> Books { Books {} }
 
 pub fn Books.pages(self) -> List<Page> { @past + [@current] }
 
-pub spec fn Books.takings(self) -> Int { @past.sum(taken) + taken(@current) }
+pub fn Books.takings(self) -> i128 { all_taken(@past) + taken(@current) }
 
 pub fn Books.record(edit self, deed: Deed) {
   claim @takings() == old @takings() + deed.payment()
@@ -89,3 +94,6 @@ pub fn Books.pay(edit self, expense: Expense, amount: Count) {
 }
 
 pub fn Books.turn_page(edit self) { @past.push(replace(edit @current, Page {})) }
+
+pub Page is Json
+pub Books is Json

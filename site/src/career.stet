@@ -1,4 +1,5 @@
 // How a cobbler is judged: by the medals won along the way, and the fortune at the end.
+import json { Json }
 import ./books
 import ./calendar { days_a_year }
 import ./game { Game }
@@ -60,3 +61,5 @@ pub fn till_history(town: Game) -> List<Int> {
 
   history
 }
+
+pub Medal is Json

@@ -1,5 +1,6 @@
 // How someone chooses a cobbler. They're given the prices and their own memory, and nothing else:
 // not your queue, not the sole that you mean to fit, and not what the neighbors think.
+import json { Json }
 import ./calendar { days_a_year }
 import ./folk { Person, Temper }
 import ./soles { Sole }
@@ -105,3 +106,5 @@ proof fn rarer_is_cheaper(cost: Int, days: Days, longer: Days) {
   require cost >= 0 and days <= longer
   claim cost / longer <= cost / days
 }
+
+pub Memory is Json

@@ -42,6 +42,11 @@ pub view Ending() {
         "That's after {dollars(@owed)} to the next cobbler, who will keep your promises through their last day."
       </p>
     }
+    if session.best_fortune is some(best) {
+      <p id="best">
+        if best == @fortune { "That's your best yet." } else { "Your best is {dollars(best)}." }
+      </p>
+    }
     <footer>
       <button on.click={session.close_overlay()}>"Look around"</button>
       <button class="primary" on.click={session.start_over()}>"Take a new lease"</button>

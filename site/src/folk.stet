@@ -1,4 +1,5 @@
 // The eighty people of the town, and what never changes about them.
+import json { Json }
 import ./soles { Pace }
 
 // How many days ahead someone looks when they compare cobblers, and how many dollars they would
@@ -102,3 +103,5 @@ pub table Person | full_name: Str  | trade: Str       | pace: Pace | temper: Tem
   kit            | "Kit Vellum"    | "bookbinder"     | 2_400      | :patient
   agnes          | "Agnes Hush"    | "librarian"      | 2_000      | :patient
 }
+
+pub Person is Json

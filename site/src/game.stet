@@ -1,5 +1,6 @@
 // The whole town, and the two ways in which it changes: a day passes, or you make a move. There's
 // no luck in either.
+import json { Json }
 import ./calendar { Day, Month }
 import ./choice { Choice, Count, Price, Quote }
 import ./folk { Gait, Person }
@@ -21,6 +22,8 @@ pub type Fate = trading | retired | evicted
 
 pub data Entry { day: Day, person: Person, deed: Deed }
 
+fn all_paid(walkers: [Walker]) -> i128 { walkers.sum(walker => i128(walker.paid_you)) }
+
 pub type Game {
   pub readonly day: Day = 0,
   pub readonly fate: Fate = :trading,
@@ -32,7 +35,7 @@ pub type Game {
 }
   claim @walkers.size == 80
   // Your takings are exactly what the townsfolk have paid you.
-  claim @shop.books.takings() == @walkers.sum(walker => walker.paid_you)
+  claim @shop.books.takings() == all_paid(@walkers)
 
 pub fn Game.new() -> Game {
   walkers = Person.all.map(person => Walker(person))
@@ -124,7 +127,7 @@ fn Game.walk_the_town(edit self) {
 
   (day, stick_on) = (@day, @stick_on())
   for i in 0..@walkers.size {
-    invariant @shop.books.takings() == @walkers.sum(walker => walker.paid_you)
+    invariant @shop.books.takings() == all_paid(@walkers)
     invariant every done in 0..i { had_a_fair_day((old @walkers)[done], @walkers[done], day) }
     invariant every later in i..80 { @walkers[later] == (old @walkers)[later] }
 
@@ -177,3 +180,7 @@ fn Game.work_on(edit self, job: Job, hours: Count) {
     @diary.push(Entry { day: @day, person: job.person, deed })
   }
 }
+
+pub Fate is Json
+pub Entry is Json
+pub Game is Json

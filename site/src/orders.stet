@@ -1,4 +1,5 @@
 // Your standing orders: what you charge, and what you fit unless you say otherwise.
+import json { Json }
 import ./choice { Price, Quote }
 import ./folk { Gait }
 import ./soles { Grade }
@@ -61,3 +62,6 @@ pub fn Orders.apply(edit self, order: Order) {
     :rush_leather(is_on) => @rushes_leather = is_on
   }
 }
+
+pub Terms is Json
+pub Orders is Json

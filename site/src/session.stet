@@ -1,4 +1,6 @@
 // The game that's being played, and the clock that runs it.
+import json { Json }
+import storage
 import widgets/toasts
 import ./calendar
 import ./career { Medal }
@@ -18,8 +20,13 @@ pub const longest_skip = 30
 // A dialog that's over the page. The clock waits while one is open.
 pub type Overlay = card(Person) | ending
 
-pub var town = Game()
-pub var medals: List<Medal> = []
+data Save is Json { town: Game, medals: List<Medal> = [], best_fortune: Int? = none }
+
+live saved = storage.slot("lease", Save { town: Game() }, on.outside_change: follow_other_tab())
+
+pub var town = @saved.value.town
+pub var medals = @saved.value.medals
+pub var best_fortune = @saved.value.best_fortune
 pub var is_running = false
 pub var speed = Speed.stroll
 pub var overlay: Overlay? = none
@@ -29,7 +36,7 @@ pub var stride = 0.0
 
 // The town at your latest move or the start of the month. The days since then were all foreseen,
 // so the outlook needn't be worked out again for them.
-var settled = Game()
+var settled = @saved.value.town
 
 pub live outlook = forecast.look_ahead(@settled)
 pub live is_over = @town.fate != :trading
@@ -41,13 +48,37 @@ pub fn play(move: Move) {
   settle()
 }
 
-fn settle() { @settled = @town }
+fn settle() {
+  @settled = @town
+  save()
+}
+
+fn save() {
+  @saved.set(Save { town: @town, medals: @medals, best_fortune: @best_fortune })
+}
+
+// There's one lease, and it's played in whichever tab saved last.
+fn follow_other_tab() {
+  latest = @saved.value
+  (@town, @settled) = (latest.town, latest.town)
+  (@medals, @best_fortune) = (latest.medals, latest.best_fortune)
+  (@is_running, @overlay) = (false, none)
+}
+
+task save_on_leaving {
+  run while @is_running
+
+  loop {
+    await Window.wait_for(["pagehide", "blur"])
+    save()
+  }
+}
 
 pub fn start_over() {
   @town = Game()
   @medals = []
   @overlay = none
-  pause()
+  @is_running = false
   settle()
 }
 
@@ -69,7 +100,10 @@ pub fn toggle_clock() {
   if @is_running { pause() } else { @is_running = not @is_over }
 }
 
-fn pause() { @is_running = false }
+fn pause() {
+  @is_running = false
+  save()
+}
 
 pub fn skip_to_customer() {
   for _ in 0..longest_skip {
@@ -85,9 +119,15 @@ fn pass_day() -> Bool {
   was_stalled = @town.is_stalled()
   @town.pass_day()
   award_medals()
-  if @is_over { show(:ending) }
+  if @is_over { finish() }
   if calendar.day_of_month(@town.day) == 1 { settle() }
   not @is_over and (was_stalled or not @town.is_stalled())
+}
+
+fn finish() {
+  fortune = career.fortune(@town)
+  if @town.fate == :retired { @best_fortune = max(fortune, @best_fortune else fortune) }
+  show(:ending)
 }
 
 task run_clock {

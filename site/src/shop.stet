@@ -1,4 +1,5 @@
 // What you own: the till, the leather and the tools.
+import json { Json }
 import ./books { Books }
 import ./calendar { Month }
 import ./choice { Count }
@@ -57,3 +58,6 @@ pub fn Shop.cut_leather(edit self, grade: Grade, month: Month) {
   @leather -= from_shelf
   @books.pay(:leather, market.rush_price(needed - from_shelf, month))
 }
+
+pub Tool is Json
+pub Shop is Json

@@ -1,5 +1,6 @@
 // Soles, and how they wear. Nothing here knows the date, the weather or who paid what, so wear can
 // come only from the steps walked and the sole fitted.
+import json { Json }
 
 // How many steps someone walks in a day.
 pub type Pace = Int where it >= 1
@@ -72,3 +73,8 @@ pub fn Sole.days_left(self, pace: Pace) -> Int {
 }
 
 pub fn Sole.days_worn(self, pace: Pace) -> Int { @walked.ceil_div(pace) }
+
+pub Grade is Json
+pub StickOn is Json
+pub Make is Json
+pub Sole is Json

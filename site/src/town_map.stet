@@ -29,6 +29,7 @@ pub view TownMap() {
   </section>
 }
 
+// The Townsfolk table opens the same cards from the keyboard.
 view Figure(person: Person, place: Size?, line_length: Size) {
   live sole = session.town.walker(person).sole
   live has_promise = session.town.walker(person).promise is not none
@@ -43,6 +44,7 @@ view Figure(person: Person, place: Size?, line_length: Size) {
     class.queuing={place is not none}
     transform="translate({@spot.x.to_fixed(1)} {@spot.y.to_fixed(1)})"
     data-tip="{person.full_name}, {person.trade}"
+    role="presentation"
     on.click={session.show(:card(person))}
   >
     <rect class="reach" x="-11" y="-30" width="22" height="38" rx="6"/>

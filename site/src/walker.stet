@@ -1,4 +1,5 @@
 // One walker's life: they wear a sole down, choose who mends it, wait, pay and remember.
+import json { Json }
 import ./calendar { Day, days_a_year }
 import ./choice { Choice, Count, Memory, Price, Quote, choose }
 import ./folk { Person }
@@ -211,3 +212,9 @@ pub fn Walker.collect(edit self, today: Day) -> Deed? {
   @paid_you += ticket.price
   :collected(grade, ticket.price)
 }
+
+pub Promise is Json
+pub Stage is Json
+pub Ticket is Json
+pub Deed is Json
+pub Walker is Json

@@ -1,0 +1,71 @@
+import test_tabs { css, open_tab, wait }
+import ./helpers { game_with, pass_days }
+
+with test_tabs
+
+test "a reload keeps the lease, even while the clock is running" {
+  tab = open_tab("/")
+  tab.click("Prices")
+  tab.click("Promise a year of dry feet")
+  tab.click("Play")
+  wait(3.5s)
+  figures = tab.texts(css(".masthead dd"))
+  tab.reload()
+  expect figures[0] == "11 April, Year 1"
+  expect tab.texts(css(".masthead dd")) == figures
+  expect tab.is_visible("Play") and tab.count(css(".won")) == 1
+}
+
+test "a second tab takes the lease over, and the first stops and follows it" {
+  first = open_tab("/")
+  second = open_tab("/")
+  first.click("Play")
+  second.click("Supplies")
+  second.click("Buy the bench lamp for $60")
+  wait(20s)
+  expect first.texts(css("#date, #till")) == ["1 April, Year 1", "$240"]
+
+  first.click("Next customer")
+  expect second.texts(css("#date, #till")) == ["3 April, Year 1", "$240"]
+}
+
+test "a save that's damaged, or whose books don't balance, gives a new lease" {
+  cooked = json.encode(Save { town: Game() }).replace(`"cash":300`, `"cash":9000`)
+  tab = open_tab("/")
+  tab.store(:local, "lease", each("not a lease", cooked))
+  tab.reload()
+  expect cooked.contains("9000")
+  expect tab.texts(css("#till")) == ["$300"]
+}
+
+test "the game goes on when it can't be saved" {
+  tab = open_tab("/")
+  tab.set_storage_full(true)
+  tab.click("Next customer")
+  tab.click("Next customer")
+  expect tab.texts(css("#date")) == ["4 April, Year 1"]
+}
+
+test "a finished lease is ranked, and its fortune outlasts the next one" {
+  var late = game_with([
+    :order(:rush_leather(true)), :order(:offer_promise(true)), :order(:take_jobs(false)),
+  ])
+  pass_days(edit late, 3648)
+  tab = open_tab("/")
+  tab.store(:local, "lease", json.encode(Save { town: late }))
+  tab.click("Next customer")
+
+  late.pass_day()
+  owed = career.owed_for_promises(late)
+  fortune = late.shop.books.cash - owed
+  expect owed > 0 and 0 < fortune < 2_500
+  expect tab.texts(css("#date, dialog h2")) == ["31 March, Year 10", "Down at heel"]
+  expect tab.has_text(css("dialog"), "With $2,500 you'd have been “Living on a shoestring”.")
+  expect tab.texts(css("dialog dd"))[0] == "${fortune.with_commas()}"
+
+  tab.click("Take a new lease")
+  tab.click("Prices")
+  tab.click("Charge by the job")
+  for _ in 0..12 { tab.click("Next customer") }
+  expect tab.texts(css("#best")) == ["Your best is ${fortune.with_commas()}."]
+}
