@@ -1,9 +1,13 @@
 // Soles That Last: a game about a cobbler whose best work keeps the customers away.
+import widgets/dialog
+import widgets/shortcuts
 import widgets/toasts
 import widgets/tooltips
 import ./counter { Counter }
 import ./ending { Ending }
 import ./forecast_chart { ForecastChart }
+import ./help { Help }
+import ./keys
 import ./masthead { Masthead }
 import ./records { Records }
 import ./session
@@ -11,7 +15,12 @@ import ./town_map { TownMap }
 import ./walker_card { WalkerCard }
 
 view Page() {
-  <div class="light">
+  var listener = shortcuts.Listener()
+
+  <div
+    class="light"
+    on.keydown={if @listener.press(event, keys.commands) is some(shortcut) { keys.run(shortcut) }}
+  >
     <Masthead/>
     <main class="desk">
       <TownMap/>
@@ -22,8 +31,10 @@ view Page() {
     match session.overlay {
       some(:card(person)) => <WalkerCard person={person}/>
       some(:ending) => <Ending/>
+      some(:help) => <Help/>
       none => {}
     }
+    <dialog.ConfirmDialog/>
     <toasts.ToastList/>
     <tooltips.Tooltips/>
   </div>

@@ -33,3 +33,53 @@ test "the next customer leaves her round and queues at the door" {
   expect tab.count(css(".queuing")) == 1
   expect tab.attribute(css("#walker-mabel"), "transform") == "translate(428.0 248.0)"
 }
+
+test "the keys run the clock, but not from behind the rules" {
+  tab = open_tab("/")
+  tab.press("n")
+  expect tab.texts(css("#date")) == ["3 April, Year 1"]
+  tab.press("2")
+  tab.press("p")
+  wait(1.08s)
+  tab.press("p")
+  tab.press("?")
+  tab.press("n")
+  wait(2s)
+  expect tab.is_visible("How to prosper")
+  expect tab.texts(css("#date")) == ["13 April, Year 1"]
+}
+
+test "starting over asks first" {
+  tab = open_tab("/")
+  tab.click("Next customer")
+  tab.click("How to play")
+  tab.click("Start over")
+  tab.click("Cancel")
+  expect tab.texts(css("#date")) == ["3 April, Year 1"]
+  tab.click("Start over")
+  tab.click("Give it up")
+  tab.reload()
+  expect tab.texts(css("#date")) == ["1 April, Year 1"]
+}
+
+test "a payment floats up from the shop" {
+  tab = open_tab("/")
+  for _ in 0..3 { tab.click("Next customer") }
+  expect tab.texts(css(".payment")) == ["+$18"]
+}
+
+test "every tab fits a phone" {
+  set_time_limit(2m)
+  tab = open_tab("/")
+  tab.resize(360, 740)
+  tab.click("Next customer")
+  for name in ["Soles", "Prices", "Supplies", "Bench", "Ledger", "Townsfolk"] {
+    tab.click(test_tabs.role(:tab, name))
+    expect not tab.overflows_horizontally(css("html"))
+  }
+}
+
+test "clicking about at random breaks nothing" {
+  set_time_limit(2m)
+  open_tab("/").run_random_steps(60)
+}

@@ -52,5 +52,13 @@ view ClockControls() {
     >
       "Next customer"
     </button>
+    <button
+      class="icon"
+      aria-label="How to play"
+      data-tip="How to play, or start over"
+      on.click={session.show(:help)}
+    >
+      <Icon name={icons.circle_question_mark}/>
+    </button>
   </div>
 }

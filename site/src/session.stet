@@ -18,7 +18,7 @@ pub table Speed | label: Str | days_a_second: F64 | bustle: F64 {
 pub const longest_skip = 30
 
 // A dialog that's over the page. The clock waits while one is open.
-pub type Overlay = card(Person) | ending
+pub type Overlay = card(Person) | ending | help
 
 data Save is Json { town: Game, medals: List<Medal> = [], best_fortune: Int? = none }
 

@@ -38,3 +38,22 @@
 .legend { display: flex; flex-wrap: wrap; font-size: 0.78rem; gap: 0.1rem 0.85rem; list-style: none; margin: 0; padding: 0.4rem 1rem; }
 .legend li { align-items: center; display: flex; gap: 0.3rem; margin: 0; }
 .legend i { background: var(--sole); border-radius: 50% 50% 2px 2px; height: 0.8rem; width: 0.7rem; }
+
+.payment {
+  animation: fade 1.6s ease-in forwards, rise 1.6s ease-out forwards;
+  fill: #ffd23e;
+  font-size: 19px;
+  font-weight: 800;
+  paint-order: stroke;
+  pointer-events: none;
+  stroke: var(--ink);
+  stroke-linejoin: round;
+  stroke-width: 4;
+}
+
+@keyframes fade { to { opacity: 0; } }
+@keyframes rise { to { transform: translateY(-45px); } }
+
+@media (prefers-reduced-motion: reduce) {
+  .payment { animation-name: fade; }
+}

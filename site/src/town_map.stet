@@ -24,6 +24,7 @@ pub view TownMap() {
       for person in Person.all {
         <Figure person={person} place={@line.find(person)} line_length={@line.size}/>
       }
+      <Payments/>
     </svg>
     <Legend/>
   </section>
@@ -61,6 +62,17 @@ view Figure(person: Person, place: Size?, line_length: Size) {
     <path class="hair" d="M-4.4-22.5a4.4 4.4 0 0 1 8.8 0q-5-3-8.8 0"/>
     if @has_promise { <Umbrella/> }
   </g>
+}
+
+// Each one floats up and fades as it first appears.
+view Payments() {
+  live paid = session.town.diary.filter(entry => entry.deed.payment() > 0)
+
+  for entry in @paid key (entry.day, entry.person) {
+    <text class="payment" x={276 + Int(entry.person) * 29 % 80} y="170">
+      "+{dollars(entry.deed.payment())}"
+    </text>
+  }
 }
 
 view Umbrella() {
