@@ -50,7 +50,8 @@ h3 { font-size: 1.08rem; }
   gap: 0.8rem;
   grid-template: "town counter" auto "forecast counter" 1fr "records records" auto / minmax(0, 1fr) 25rem;
   margin: 0 auto;
-  max-width: 92rem;
+  /* The drawings grow with the width, so this keeps both the town and the forecast in the window. */
+  max-width: clamp(68rem, 150vh + 6rem, 104rem);
   padding: 0.8rem;
 }
 
@@ -62,3 +63,4 @@ h3 { font-size: 1.08rem; }
 .heading > span, .hint { color: var(--faded-ink); font-size: 0.8rem; line-height: 1.35; margin: 0; }
 
 dialog { background: var(--paper); color: var(--ink); }
+dialog > h2 + p { margin-top: 0.4rem; }

@@ -1,6 +1,7 @@
 /* The height is fixed so that nothing below jumps about as people come and go. */
 .jobs { background: #f6eddb; border-radius: 8px; height: 16.6rem; overflow-y: auto; padding: 0.3rem; }
-.idle { color: var(--faded-ink); display: grid; font-style: italic; height: 100%; margin: 0; place-items: center; }
+.idle { display: grid; gap: 0.3rem; height: 100%; padding: 1rem; place-content: center; place-items: center; text-align: center; }
+.idle p { margin: 0; }
 
 .job {
   align-items: center;
@@ -21,4 +22,5 @@ select { font-size: 0.8rem; width: 100%; }
 progress { --primary: var(--sole); width: 100%; }
 
 .diary { font-size: 0.82rem; list-style: none; margin: 0; min-height: 7.6rem; padding: 0; }
+.diary li.muted { display: block; }
 .diary li { display: grid; grid-template-columns: 3.3rem 1fr; margin: 0; }

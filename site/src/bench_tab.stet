@@ -1,5 +1,6 @@
 // The shoes that are waiting, each with its own choice of sole, and the last month's callers.
 import ./calendar
+import ./forecast
 import ./queue { Job }
 import ./session
 import ./soles { Grade, Sole }
@@ -20,11 +21,23 @@ pub view BenchTab() {
   </header>
   <div class="jobs" tabindex="-1">
     if @jobs.is_empty() {
-      <p class="idle">"The bench is clear. Every foot in town is dry."</p>
+      <ClearBench/>
     }
     for job in @jobs { <JobRow job={job}/> }
   </div>
   <Diary/>
+}
+
+view ClearBench() {
+  <div class="idle">
+    <img src="/boot.svg" alt="" width="64" height="64"/>
+    <p>"The bench is clear. Every foot in town is dry."</p>
+    if forecast.next_due(session.town) is some(due) {
+      <p class="hint">
+        "The next sole to go is the {due.person.trade}'s, in {calendar.span_text(due.day - session.town.day)}."
+      </p>
+    }
+  </div>
 }
 
 view JobRow(job: Job) {

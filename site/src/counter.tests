@@ -5,6 +5,7 @@ with test_tabs
 test "one repair is given its own sole, and is paid for when it's done" {
   tab = open_tab("/")
   expect tab.is_visible("The bench is clear. Every foot in town is dry.")
+  expect tab.is_visible("The next sole to go is the mail carrier's, in 2 days.")
   tab.click("Next customer")
   expect tab.texts(css(".job small")) == ["Pays $18 · just in"]
   expect tab.texts(css("#workload")) == ["10 hours of work, at 8 a day"]

@@ -11,7 +11,7 @@
   padding: 0.4rem 0.7rem;
 }
 
-.urgent { background: #fbdfd6; }
+.urgent { --secondary: var(--paper); background: #fbdfd6; }
 svg { border-radius: 50%; }
 b { color: var(--faded-ink); font-size: 0.68rem; letter-spacing: 0.05em; text-transform: uppercase; }
 p { font-size: 0.86rem; line-height: 1.3; margin: 0; }

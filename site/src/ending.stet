@@ -66,7 +66,7 @@ view TillChart() {
     .join("L")
 
   <svg viewBox="0 0 480 134" role="img" aria-label="The till, month by month">
-    <text y="12">"The till, month by month. At its fullest it held {dollars(@high)}."</text>
+    <text y="12">"The till at the turn of each month, which peaked at {dollars(@high)}"</text>
     <path class="area" d="M0 {y_of(0)}L{@points}V{y_of(0)}Z"/>
     <path class="line" d="M{@points}"/>
   </svg>

@@ -35,6 +35,8 @@ fn dues(town: Game) -> List<Due> {
   found.sorted_by(due => (due.make is :nicks(_), -due.make.life(), due.day))
 }
 
+pub fn next_due(town: Game) -> Due? { dues(town).min_by(due => due.day) }
+
 fn first_month(town: Game) -> Month {
   (town.month() - months_behind).clamp(0, lease_months - months_shown)
 }

@@ -132,7 +132,7 @@ fn column_text(column: Column, now: Month) -> Text {
 }
 
 view Prospects() {
-  "If you change nothing and keep leather in stock, "
+  "As things stand, "
   if session.town.year() == game.lease_years {
     "the rest of the lease, with this month, brings "
     <Trade page={session.outlook.year_from(session.month)}/>
@@ -144,7 +144,7 @@ view Prospects() {
   }
   "."
   if session.outlook.eviction is some(day) {
-    <strong>" Buying it by the bundle, you'd be evicted on {calendar.date_text(day)}."</strong>
+    <strong>" Buying leather by the bundle, you'd be evicted on {calendar.date_text(day)}."</strong>
   }
 }
 

@@ -111,15 +111,15 @@ fn resident(met: Walker) -> Resident {
 
 view Townsfolk() {
   live columns = [
-    column("name", "Name"),
-    column("trade", "Trade"),
-    column("steps", "Steps a day"),
-    column("temper", "Temper", filter: true),
-    column("sole", "Sole", filter: true),
-    column("percent_left", "Left"),
-    column("gives_out", "Gives out", searchable: false),
-    column("covered_through", "Promised through", searchable: false),
-    column("leaning", "Would choose", filter: true),
+    column("name", "Name", width: 130),
+    column("trade", "Trade", width: 130),
+    column("steps", "Steps", width: 90),
+    column("temper", "Temper", filter: true, width: 130),
+    column("sole", "Sole", filter: true, width: 145),
+    column("percent_left", "Left", width: 75),
+    column("gives_out", "Gives out", width: 170, searchable: false),
+    column("covered_through", "Promised through", width: 170, searchable: false),
+    column("leaning", "Would choose", filter: true, width: 165),
   ]
   live table = data_table.table(
     session.town.walkers.map(met => resident(met)),

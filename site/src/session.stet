@@ -121,12 +121,19 @@ fn pass_day() -> Bool {
   award_medals()
   if @is_over { finish() }
   if calendar.day_of_month(@town.day) == 1 { settle() }
-  not @is_over and (was_stalled or not @town.is_stalled())
+
+  has_run_out = @town.is_stalled() and not was_stalled
+  if has_run_out {
+    toasts.show("You're short of leather, so the clock has stopped.", kind: :warning)
+  }
+
+  not @is_over and not has_run_out
 }
 
 fn finish() {
   fortune = career.fortune(@town)
   if @town.fate == :retired { @best_fortune = max(fortune, @best_fortune else fortune) }
+  settle()
   show(:ending)
 }
 

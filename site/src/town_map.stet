@@ -64,9 +64,11 @@ view Figure(person: Person, place: Size?, line_length: Size) {
   </g>
 }
 
-// Each one floats up and fades as it first appears.
+// Each one floats up and fades as it first appears, unless it came with a saved game.
 view Payments() {
-  live paid = session.town.diary.filter(entry => entry.deed.payment() > 0)
+  var loaded = session.town.diary
+  live paid =
+    session.town.diary.filter(entry => entry.deed.payment() > 0 and not @loaded.has(entry))
 
   for entry in @paid key (entry.day, entry.person) {
     <text class="payment" x={276 + Int(entry.person) * 29 % 80} y="170">

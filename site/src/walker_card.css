@@ -11,10 +11,10 @@ p { margin: 0; }
 .bare { fill: #fff4dc70; }
 .hole { fill: var(--ink); }
 
-dl { display: grid; gap: 0.1rem 0.8rem; grid-template-columns: auto 1fr; margin: 0.6rem 0; }
+dl { align-items: baseline; display: grid; gap: 0.1rem 0.8rem; grid-template-columns: auto 1fr; margin: 0.6rem 0; }
 dt { color: var(--faded-ink); font-weight: 400; margin: 0; }
 dd { margin: 0; }
-blockquote { color: var(--ink); font-family: var(--font-heading); font-size: 1.05rem; font-style: italic; line-height: 1.3; margin: 0; }
+blockquote { color: var(--ink); font-family: var(--font-heading); font-size: 1.05rem; font-style: italic; line-height: 1.3; margin: 0; padding: 0; }
 
 .reckoning { display: grid; gap: 0.25rem; grid-column: 1 / -1; }
 .option { align-items: center; display: grid; gap: 0.5rem; grid-template-columns: 8.4rem 1fr 2.8rem; }
