@@ -42,12 +42,18 @@ fn Round.spot_at(self, distance: F64) -> Spot {
   }
 }
 
+fn distance_walked(person: Person, seconds: F64) -> F64 { seconds * F64(person.pace) / 300.0 }
+
+pub fn is_mid_step(person: Person, seconds: F64) -> Bool {
+  (distance_walked(person, seconds) * 0.6 + F64(Int(person))).sin() > 0.0
+}
+
 // Each person has their own starting point, direction and side of the street.
 pub fn walking_spot(person: Person, seconds: F64) -> Spot {
   number = Int(person)
   choices = rounds(person.gait())
   direction = if number % 5 < 3 { 1.0 } else { -1.0 }
-  distance = F64(number * 113) + direction * seconds * F64(person.pace) / 300.0
+  distance = F64(number * 113) + direction * distance_walked(person, seconds)
   spot = choices[number % choices.size].spot_at(distance)
   side = F64(number % 7 - 3) * 2.4
   Spot { x: spot.x + side, y: spot.y + side }

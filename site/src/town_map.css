@@ -1,5 +1,8 @@
-.town { grid-area: town; overflow: hidden; padding: 0; }
+.town { grid-area: town; overflow: hidden; padding: 0; position: relative; }
 .map { display: block; user-select: none; width: 100%; }
+
+/* The walkers have a layer of their own, so that the scenery isn't painted again at every step. */
+.walkers { left: 0; position: absolute; top: 0; will-change: transform; }
 
 .season-spring { --sky: #d5ebf2; --hills: #aed0a0; --grass: #c5dda4; --leaves: #86b56f; --other-leaves: #9cc47c; --blossom: #fde3ea; }
 .season-summer { --sky: #bfe3f5; --hills: #98c083; --grass: #b8d288; --leaves: #5e9859; --other-leaves: #76a95e; }
@@ -23,17 +26,7 @@
 .tread { stroke: #3a221830; stroke-width: 2.6; }
 .tread.left { stroke: #3d7a3a; }
 
-.leg { stroke: var(--ink); stroke-linecap: round; stroke-width: 2.4; transform-origin: 0 -8px; }
-
-@media (prefers-reduced-motion: no-preference) {
-  .running .figure:not(.queuing) .leg { animation: step 0.28s ease-in-out infinite alternate; }
-  .running .figure:not(.queuing) .leg.other { animation-direction: alternate-reverse; }
-}
-
-@keyframes step {
-  from { transform: skewX(-22deg); }
-  to { transform: skewX(22deg); }
-}
+.legs { stroke: var(--ink); stroke-linecap: round; stroke-width: 2.4; }
 
 .legend { display: flex; flex-wrap: wrap; font-size: 0.78rem; gap: 0.1rem 0.85rem; list-style: none; margin: 0; padding: 0.4rem 1rem; }
 .legend li { align-items: center; display: flex; gap: 0.3rem; margin: 0; }

@@ -14,12 +14,17 @@ pub view TownMap() {
   <section class="panel town" aria-label="The town">
     <svg
       class="map season-{@season.name}"
-      class.running={session.is_running}
+      viewBox="0 0 {routes.width} {routes.height}"
+      aria-hidden="true"
+    >
+      <Scenery/>
+    </svg>
+    <svg
+      class="map walkers"
       viewBox="0 0 {routes.width} {routes.height}"
       role="img"
       aria-label="The town in {@season.name}, with {@line.size} waiting at your shop"
     >
-      <Scenery/>
       <text id="nicks-price" x="648" y="236">"Only {dollars(session.town.nicks_price)}!"</text>
       for person in Person.all {
         <Figure person={person} place={@line.find(person)} line_length={@line.size}/>
@@ -34,6 +39,7 @@ pub view TownMap() {
 view Figure(person: Person, place: Size?, line_length: Size) {
   live sole = session.town.walker(person).sole
   live has_promise = session.town.walker(person).promise is not none
+  live is_mid_step = place is none and routes.is_mid_step(person, session.stride)
   live spot: Spot = match place {
     some(number) => routes.queue_spot(number, line_length)
     none => routes.walking_spot(person, session.stride)
@@ -55,8 +61,7 @@ view Figure(person: Person, place: Size?, line_length: Size) {
       <path class="tread" d="M-8 4h16"/>
       <path class="tread left" d="M-8 4h{F64(@sole.percent_left() * 16) / 100.0}"/>
     }
-    <path class="leg" d="M-2-8V0"/>
-    <path class="leg other" d="M2-8V0"/>
+    <path class="legs" d={if @is_mid_step { "M-1-8L-4 0M1-8L4 0" } else { "M-1.5-8V0M1.5-8V0" }}/>
     <path class="coat" d="M-6-6Q-6-19 0-19T6-6Z"/>
     <circle class="head" cy="-22" r="4.2"/>
     <path class="hair" d="M-4.4-22.5a4.4 4.4 0 0 1 8.8 0q-5-3-8.8 0"/>
