@@ -69,6 +69,19 @@ pub fn Walker.pass_day(edit self, today: Day, quote: Quote, stick_on: StickOn) -
     @ticket is not none or @sole == Sole(:nicks(stick_on))
   }
 
+  // Someone who is free to choose does what `choose` says, at the price that they were quoted.
+  claim if old @promise is none and old @ticket is none and old @sole.steps_left() <= @person.pace {
+    match choose(quote, @memory, @person.temper) {
+      :nicks => @ticket is none and @paid_nick == old @paid_nick + quote.nicks
+      :job => @promise is none
+        and @ticket is some(ticket)
+        and quote.job is some(price)
+        and ticket.price == price
+      :promise => @promise?.signed == today and @promise?.fee == quote.promise
+    }
+  }
+
+  // A ticket isn't rewritten, and a free one outlasts the promise that it came under.
   claim if old @ticket is some(ticket) and @ticket is not none { @ticket == ticket }
   claim if old @ticket is some(ticket) and ticket.price == 0 { @ticket == ticket }
   claim if old @is_covered_on(today) {
