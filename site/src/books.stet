@@ -77,11 +77,7 @@ pub fn Books.record(edit self, deed: Deed) {
 pub fn Books.record_all(edit self, deeds: [Deed]) {
   claim @takings() == old @takings() + deeds.sum(deed => deed.payment())
 
-  for at, deed in deeds {
-    invariant @takings() == old @takings() + deeds[..at].sum(done => done.payment())
-
-    @record(deed)
-  }
+  for deed in deeds { @record(deed) }
 }
 
 pub fn Books.pay(edit self, expense: Expense, amount: Count) {

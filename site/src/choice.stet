@@ -95,9 +95,11 @@ pub proof fn a_better_sole_loses_nobody(
   require choose(quote, memory, temper) != :nicks
   claim choose(quote, Memory { ..memory, your_sole: longer }, temper) != :nicks
 
+  // A longer sole means fewer waits under a promise.
   wet_feet = memory.your_wait * temper.wet_day_cost
   rarer_is_cheaper(wet_feet * temper.horizon, memory.your_sole, longer)
   if quote.job is some(price) {
+    // By the job, it means fewer bills as well.
     rarer_is_cheaper((price + wet_feet) * temper.horizon, memory.your_sole, longer)
   }
 }

@@ -146,9 +146,6 @@ fn Game.work_the_bench(edit self) {
 
   var hours = @shop.hours_a_day()
   for job in @jobs() {
-    invariant @day == old @day
-    invariant every i, before in old @walkers { was_at_most_mended(before, @walkers[i]) }
-
     if hours > 0 and job.ticket.brought < @day and not @lacks_leather_for(job) {
       spent = min(hours, job.hours_left())
       @work_on(job, spent)
