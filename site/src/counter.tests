@@ -121,3 +121,14 @@ test "Crispin says why the clock stopped, and has leather to hand" {
   expect tab.texts(css("#leather")) == ["40"]
   expect not tab.has_text(css("#advice"), "short of leather")
 }
+
+test "the chart of leather prices begins with this month" {
+  tab = open_tab("/")
+  tab.click("Prices")
+  tab.click("Charge by the job")
+  tab.click("Next customer")
+  tab.click("Supplies")
+  expect tab.texts(css("#date, #going-rate")) == ["1 May, Year 1", "$3.30 a piece this month"]
+  expect tab.texts(css(".rate.now + text")) == ["May"]
+  expect tab.attribute(css(".rate.now"), "height") == "20"
+}

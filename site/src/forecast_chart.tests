@@ -44,3 +44,37 @@ test "the bars and the totals are those of the town when it's played on" {
     expect (height / 140.0 * scale).round() == F64(count)
   }
 }
+
+test "as the months go by, the piles and the bands slide along with them" {
+  tab = open_tab("/")
+  tab.set_frame_rate(4)
+  for target in [
+    "Supplies",
+    "Buy the sole press for $240",
+    "Soles",
+    "Under promise",
+    "Heirloom for heavy walkers, 19 months",
+    "Heirloom for middling walkers, 2.7 years",
+    "Prices",
+    "Charge by the job",
+    "Promise a year of dry feet",
+    "Sprint",
+    "Play",
+  ] {
+    tab.click(target)
+  }
+
+  test_tabs.wait(7.2s)
+  expect tab.has_text(css("#date"), "January, Year 1")
+  expect tab.attribute(css("#month-3"), "transform") == "translate(28 162)"
+
+  // The opening queue was cleared in August, so the drought begins two columns on from July.
+  expect tab.attribute(css(".spell-boom + .spell-drought rect"), "x") == "78"
+
+  // Mabel's heirlooms were fitted on 6 April, and last her 334 days, to 6 March.
+  tab.hover(css("#month-11"))
+  expect tab.has_text(css("#reading"), "1 of yours (the mail carrier).")
+
+  // The outlook has grown to cover the months that have come into view.
+  expect tab.attribute(css("#month-36 .repairs"), "height") != "0"
+}

@@ -74,3 +74,10 @@ test "whatever you do, a promise covers 365 days of repairs" (turns: List<(Move,
     expect (mabel.paid_you, mabel.paid_nick, mabel.promise?.last_day()) == (80, 0, some(366))
   }
 }
+
+test "the impatient errand runner walks out of the first queue, and the books count it" {
+  var game = Game()
+  pass_days(edit game, 8)
+  expect game.diary.filter(entry => entry.deed == :walked_out).map(entry => entry.person) == [:pip]
+  expect game.shop.books.current.walkouts == 1
+}

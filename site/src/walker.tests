@@ -79,3 +79,9 @@ test "a long wait fades to a quarter in a year" {
   for day in 1..=365 { _ = walker.pass_day(day, by_job, :pasteboard) }
   expect walker.memory.your_wait == 10 and walker.memory.your_sole == 365
 }
+
+test "a hole makes someone forget the years that a promise went unused" {
+  var walker = Walker { ..ada(1), memory: Memory { ..Memory(:ada), idle_years: 5 } }
+  expect walker.leaning(by_year) == :nicks
+  expect walker.pass_day(10, by_year, :pasteboard) == [:signed(50)]
+}
