@@ -40,14 +40,70 @@ pub fn Memory.new(person: Person) -> Memory {
   }
 }
 
+// A memory as the claims see it, with no limit on its numbers.
+pub spec data Experience {
+  your_sole: Days,
+  nicks_sole: Days,
+  your_wait: Count,
+  idle_years: Count,
+  is_guessing: Bool,
+}
+
+pub spec fn Memory.experience(self) -> Experience {
+  Experience {
+    your_sole: @your_sole,
+    nicks_sole: @nicks_sole,
+    your_wait: @your_wait,
+    idle_years: @idle_years,
+    is_guessing: @is_guessing,
+  }
+}
+
+// The reckoning in exact numbers. It calls none of the code below, which is proved to follow it.
+spec fn expected_cost(choice: Choice, quote: Quote, known: Experience, temper: Temper) -> Int? {
+  ahead = temper.horizon
+  wait = known.your_wait * temper.wet_day_cost
+  match choice {
+    :nicks => within(ahead, quote.nicks, known.nicks_sole)
+    :job => within(ahead, (try quote.job) + wait, known.your_sole)
+    :promise => {
+      fee = try quote.promise
+      within(ahead, fee + fee * known.idle_years / 5, 365) + within(ahead, wait, known.your_sole)
+    }
+  }
+}
+
+spec fn within(days: Int, cost: Int, lasts: Days) -> Int {
+  if lasts >= days { cost } else { cost * days / lasts }
+}
+
+// The cheapest choice on offer, and in a tie, the smaller commitment.
+pub spec fn best_buy(quote: Quote, known: Experience, temper: Temper) -> Choice {
+  opaque
+
+  nicks = expected_cost(:nicks, quote, known, temper)
+  job = expected_cost(:job, quote, known, temper)
+  promise = expected_cost(:promise, quote, known, temper)
+  if beats(promise, nicks) and beats(promise, job) { return :promise }
+  if beats(job, nicks) { :job } else { :nicks }
+}
+
+spec fn beats(offer: Int?, rival: Int?) -> Bool {
+  offer is some(cost) and if rival is some(other) { cost < other }
+}
+
 // What a cost comes to within the horizon, if it falls due every so many days. It's always paid
 // once, so nobody values the part of a sole's life that's further off than they look.
 fn repeated(cost: Count, every_days: Days, temper: Temper) -> Int {
+  claim result == within(temper.horizon, cost, every_days)
+
   max(cost, cost * temper.horizon / every_days)
 }
 
 // What they expect a choice to cost them within their horizon, counting wet days as money.
 pub fn reckon(choice: Choice, quote: Quote, memory: Memory, temper: Temper) -> Int? {
+  claim result == expected_cost(choice, quote, memory.experience(), temper)
+
   wet_feet = memory.your_wait * temper.wet_day_cost
   match choice {
     :nicks => repeated(quote.nicks, memory.nicks_sole, temper)
@@ -62,6 +118,7 @@ pub fn reckon(choice: Choice, quote: Quote, memory: Memory, temper: Temper) -> I
 
 // A tie goes to the smaller commitment: Nick, then a job, then a promise.
 pub fn choose(quote: Quote, memory: Memory, temper: Temper) -> Choice {
+  claim result == best_buy(quote, memory.experience(), temper)
   claim reckon(result, quote, memory, temper) is some(least) and every other: Choice {
     if reckon(other, quote, memory, temper) is some(cost) { least <= cost }
   }
