@@ -44,8 +44,8 @@ pub fn Memory.new(person: Person) -> Memory {
 pub spec data Experience {
   your_sole: Days,
   nicks_sole: Days,
-  your_wait: Count,
-  idle_years: Count,
+  your_wait: Int,
+  idle_years: Int,
   is_guessing: Bool,
 }
 

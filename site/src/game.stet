@@ -4,7 +4,7 @@ import json { Json }
 import ./calendar { Day, Month }
 import ./choice { Choice, Count, Price, Quote }
 import ./folk { Gait, Person }
-import ./laws { had_a_fair_day, was_at_most_mended }
+import ./laws { had_a_fair_day, had_a_fair_morning, was_at_most_mended }
 import ./market { Lot }
 import ./orders { Order, Orders }
 import ./queue { Job }
@@ -34,6 +34,8 @@ pub type Game {
   pub readonly diary: List<Entry> = [],
 }
   claim @walkers.size == 80
+  // Everyone is here once, in the place where they're looked up.
+  claim every i, walker in @walkers { Int(walker.person) == i }
   // Your takings are exactly what the townsfolk have paid you.
   claim @shop.books.takings() == all_paid(@walkers)
 
@@ -97,7 +99,12 @@ pub fn Game.pass_day(edit self) {
   @day += 1
   if calendar.day_of_month(@day) == 1 { @open_month() }
   @walk_the_town()
+  spec noon = @walkers
   @work_the_bench()
+  prove every i, before in old @walkers { had_a_fair_day(before, @walkers[i], @day) } by {
+    laws.mending_keeps_a_day_fair(before, noon[i], @walkers[i], @day)
+  }
+
   if calendar.day_of_month(@day + 1) == 1 { @close_month() }
 
   oldest = @day - diary_days
@@ -123,12 +130,15 @@ fn Game.close_month(edit self) {
 
 fn Game.walk_the_town(edit self) {
   claim @day == old @day
-  claim every i, before in old @walkers { had_a_fair_day(before, @walkers[i], @day) }
+  claim every i, before in old @walkers { had_a_fair_morning(before, @walkers[i], @day) }
 
   (day, stick_on) = (@day, @stick_on())
   for i in 0..@walkers.size {
     invariant @shop.books.takings() == all_paid(@walkers)
-    invariant every done in 0..i { had_a_fair_day((old @walkers)[done], @walkers[done], day) }
+    invariant every done in 0..i {
+      had_a_fair_morning((old @walkers)[done], @walkers[done], day)
+    }
+
     invariant every later in i..80 { @walkers[later] == (old @walkers)[later] }
 
     person = @walkers[i].person
@@ -142,10 +152,16 @@ fn Game.walk_the_town(edit self) {
 // Shoes that came in today wait until tomorrow, which gives you the evening to pick their grade.
 fn Game.work_the_bench(edit self) {
   claim @day == old @day
-  claim every i, before in old @walkers { was_at_most_mended(before, @walkers[i]) }
+  claim every i, before in old @walkers { was_at_most_mended(before, @walkers[i], @day) }
 
   var hours = @shop.hours_a_day()
-  for job in @jobs() {
+  jobs = @jobs()
+  for turn, job in jobs {
+    invariant every i, before in old @walkers { was_at_most_mended(before, @walkers[i], @day) }
+    invariant every later in turn..jobs.size {
+      @walkers[Int(jobs[later].person)] == (old @walkers)[Int(jobs[later].person)]
+    }
+
     if hours > 0 and job.ticket.brought < @day and not @lacks_leather_for(job) {
       spent = min(hours, job.hours_left())
       @work_on(job, spent)
@@ -165,8 +181,10 @@ pub fn Game.lacks_leather_for(self, job: Job) -> Bool {
 pub fn Game.is_stalled(self) -> Bool { @jobs().any(job => @lacks_leather_for(job)) }
 
 fn Game.work_on(edit self, job: Job, hours: Count) {
+  proved require @walker(job.person).ticket == job.ticket and job.ticket.brought < @day
+  claim every i, before in old @walkers { i == Int(job.person) or @walkers[i] == before }
   claim @day == old @day
-  claim every i, before in old @walkers { was_at_most_mended(before, @walkers[i]) }
+  claim every i, before in old @walkers { was_at_most_mended(before, @walkers[i], @day) }
 
   if not job.is_begun() { @shop.cut_leather(job.grade, @month()) }
 

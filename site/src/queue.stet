@@ -30,6 +30,12 @@ fn job_of(walker: Walker, orders: Orders) -> Job? {
 
 // You finish what you've begun, and then it's first come, first served.
 pub fn jobs(walkers: [Walker], orders: Orders) -> List<Job> {
+  proved require every i, walker in walkers { Int(walker.person) == i }
+  claim every job in result { walkers.get(Int(job.person))?.ticket == job.ticket }
+  claim every later in 0..result.size {
+    every earlier in 0..later { result[earlier].person != result[later].person }
+  }
+
   found = walkers.filter_map(walker => job_of(walker, orders))
   found.sorted_by(job => (not job.is_begun(), job.ticket.brought))
 }

@@ -38,6 +38,16 @@ test "a save that's damaged, or whose books don't balance, gives a new lease" {
   expect tab.texts(css("#till")) == ["$300"]
 }
 
+test "a save that has someone twice gives a new lease" {
+  sound = json.encode(Save { town: game_with([:buy_tool(:lamp)]) })
+  tab = open_tab("/")
+  for (save, till) in [(sound, "$240"), (sound.replace(`"agnes"`, `"mabel"`), "$300")] {
+    tab.store(:local, "lease", save)
+    tab.reload()
+    expect tab.texts(css("#till")) == [till]
+  }
+}
+
 test "the game goes on when it can't be saved" {
   tab = open_tab("/")
   tab.set_storage_full(true)

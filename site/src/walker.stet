@@ -3,6 +3,7 @@ import json { Json }
 import ./calendar { Day, days_a_year }
 import ./choice { Choice, Count, Memory, Price, Quote, choose }
 import ./folk { Person }
+import ./laws { had_a_fair_morning }
 import ./soles { Grade, Sole, StickOn }
 
 // A yearly promise of dry feet. The day that it's signed is the first of its 365.
@@ -62,6 +63,7 @@ pub spec fn Walker.is_covered_on(self, day: Day) -> Bool {
 }
 
 pub fn Walker.pass_day(edit self, today: Day, quote: Quote, stick_on: StickOn) -> List<Deed> {
+  claim had_a_fair_morning(old self, self, today)
   claim @person == old @person
   claim @paid_you == old @paid_you + result.sum(deed => deed.payment())
   claim if old @sole.steps_left() > @person.pace { @sole == (old @sole).after(@person.pace) }
