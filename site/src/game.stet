@@ -4,7 +4,7 @@ import json { Json }
 import ./calendar { Day, Month }
 import ./choice { Choice, Count, Price, Quote }
 import ./folk { Gait, Person }
-import ./laws { had_a_fair_day, had_a_fair_morning, was_at_most_mended }
+import ./laws { had_a_fair_day, had_a_fair_morning, prices_on_show, was_at_most_mended }
 import ./market { Lot }
 import ./orders { Order, Orders }
 import ./queue { Job }
@@ -47,12 +47,21 @@ pub fn Game.new() -> Game {
 pub fn Game.month(self) -> Month { calendar.month_of(@day) }
 pub fn Game.year(self) -> Int { calendar.year_of(@month()) }
 pub fn Game.walker(self, person: Person) -> read Walker { @walkers[Int(person)] }
-pub fn Game.quote_for(self, person: Person) -> Quote { @orders.quote(person.gait(), @nicks_price) }
 pub fn Game.stick_on(self) -> StickOn { market.nicks_stick_on(@year()) }
 pub fn Game.jobs(self) -> List<Job> { queue.jobs(@walkers, @orders) }
 pub fn Game.hours_of_work(self) -> Int { @jobs().sum(job => job.hours_left()) }
 pub fn Game.shod_count(self) -> Size { @walkers.count(walker => walker.sole.is_yours()) }
 pub fn Game.promise_count(self) -> Size { @walkers.count(walker => walker.promise is not none) }
+
+spec fn Game.shown_to(self, person: Person) -> Quote {
+  prices_on_show(@orders, @nicks_price, person)
+}
+
+pub fn Game.quote_for(self, person: Person) -> Quote {
+  claim result == @shown_to(person)
+
+  @orders.quote(person.gait(), @nicks_price)
+}
 
 // Whom each walker of a gait would choose today, with like choices together.
 pub fn Game.leanings(self, gait: Gait) -> List<Choice> {
@@ -91,8 +100,19 @@ pub fn Game.play(edit self, move: Move) {
 
 pub fn Game.pass_day(edit self) {
   claim if old @fate == :trading { @day == old @day + 1 } else { identical(self, old self) }
+  claim @orders == old @orders
+
+  claim if old @fate == :trading and calendar.day_of_month(@day) == 1 and @month() % 3 == 0 {
+    @nicks_price == market.nicks_price(80 - old @shod_count())
+  } else {
+    @nicks_price == old @nicks_price
+  }
+
+  // Nick changes his sign at dawn, so everyone was quoted the price that's on it now.
   claim if old @fate == :trading {
-    every i, before in old @walkers { had_a_fair_day(before, @walkers[i], @day) }
+    every i, before in old @walkers {
+      had_a_fair_day(before, @walkers[i], @day, @shown_to(before.person))
+    }
   }
 
   if @fate != :trading { return }
@@ -101,8 +121,10 @@ pub fn Game.pass_day(edit self) {
   @walk_the_town()
   spec noon = @walkers
   @work_the_bench()
-  prove every i, before in old @walkers { had_a_fair_day(before, @walkers[i], @day) } by {
-    laws.mending_keeps_a_day_fair(before, noon[i], @walkers[i], @day)
+  prove every i, before in old @walkers {
+    had_a_fair_day(before, @walkers[i], @day, @shown_to(before.person))
+  } by {
+    laws.mending_keeps_a_day_fair(before, noon[i], @walkers[i], @day, @shown_to(before.person))
   }
 
   if calendar.day_of_month(@day + 1) == 1 { @close_month() }
@@ -130,13 +152,20 @@ fn Game.close_month(edit self) {
 
 fn Game.walk_the_town(edit self) {
   claim @day == old @day
-  claim every i, before in old @walkers { had_a_fair_morning(before, @walkers[i], @day) }
+  claim every i, before in old @walkers {
+    had_a_fair_morning(before, @walkers[i], @day, @shown_to(before.person))
+  }
 
   (day, stick_on) = (@day, @stick_on())
   for i in 0..@walkers.size {
     invariant @shop.books.takings() == all_paid(@walkers)
     invariant every done in 0..i {
-      had_a_fair_morning((old @walkers)[done], @walkers[done], day)
+      had_a_fair_morning(
+        (old @walkers)[done],
+        @walkers[done],
+        day,
+        @shown_to((old @walkers)[done].person),
+      )
     }
 
     invariant every later in i..80 { @walkers[later] == (old @walkers)[later] }

@@ -63,7 +63,7 @@ pub spec fn Walker.is_covered_on(self, day: Day) -> Bool {
 }
 
 pub fn Walker.pass_day(edit self, today: Day, quote: Quote, stick_on: StickOn) -> List<Deed> {
-  claim had_a_fair_morning(old self, self, today)
+  claim had_a_fair_morning(old self, self, today, quote)
   claim @person == old @person
   claim @paid_you == old @paid_you + result.sum(deed => deed.payment())
   claim if old @sole.steps_left() > @person.pace { @sole == (old @sole).after(@person.pace) }
