@@ -17,13 +17,25 @@ spec fn wore_by_steps(before: Walker, after: Walker) -> Bool {
 }
 
 // They still hold the promise, and have paid nobody. If their sole wore through, you have the
-// shoes or have mended them.
+// shoes with a bill of $0, or have mended them.
 spec fn was_looked_after(before: Walker, after: Walker) -> Bool {
   after.promise?.signed == before.promise?.signed
     and after.paid_you == before.paid_you
     and after.paid_nick == before.paid_nick
     and if before.sole.steps_left() <= before.person.pace {
-      after.ticket is not none or (after.sole.is_yours() and after.sole.walked == 0)
+      after.ticket?.price == 0 or (after.sole.is_yours() and after.sole.walked == 0)
+    }
+}
+
+// A bill of $0 stays $0, whether or not its promise has ended, and the shoes leave only on a new
+// sole of yours. All that they can pay is the fee for a promise that they sign today.
+spec fn kept_a_free_repair(before: Walker, after: Walker, day: Day) -> Bool {
+  paid = after.paid_you - before.paid_you
+  after.paid_nick == before.paid_nick
+    and (paid == 0 or (after.promise is some(next) and next.signed == day and next.fee == paid))
+    and match after.ticket {
+      some(ticket) => ticket.price == 0
+      none => after.sole.is_yours() and after.sole.walked == 0
     }
 }
 
@@ -163,6 +175,7 @@ pub spec fn had_a_fair_day(before: Walker, after: Walker, day: Day, quote: Quote
     and remembered_their_day(before, after, day)
     and went_by_their_reckoning(before, after, day, quote)
     and after.promise == promise_at_dusk(before, day, quote)
+    and (if before.ticket?.price == 0 { kept_a_free_repair(before, after, day) })
     and if before.is_covered_on(day) { was_looked_after(before, after) }
 }
 
