@@ -1,6 +1,7 @@
 // The whole town, and the two ways in which it changes: a day passes, or you make a move. There's
 // no luck in either.
 import json { Json }
+import ./bench_laws { got_the_grade_due, grade_due }
 import ./calendar { Day, Month }
 import ./choice { Choice, Count, Price, Quote }
 import ./folk { Gait, Person }
@@ -112,6 +113,7 @@ pub fn Game.pass_day(edit self) {
   claim if old @fate == :trading {
     every i, before in old @walkers {
       had_a_fair_day(before, @walkers[i], @day, @shown_to(before.person))
+        and got_the_grade_due(before, @walkers[i], @orders)
     }
   }
 
@@ -182,11 +184,13 @@ fn Game.walk_the_town(edit self) {
 fn Game.work_the_bench(edit self) {
   claim @day == old @day
   claim every i, before in old @walkers { was_at_most_mended(before, @walkers[i], @day) }
+  claim every i, before in old @walkers { got_the_grade_due(before, @walkers[i], @orders) }
 
   var hours = @shop.hours_a_day()
   jobs = @jobs()
   for turn, job in jobs {
     invariant every i, before in old @walkers { was_at_most_mended(before, @walkers[i], @day) }
+    invariant every i, before in old @walkers { got_the_grade_due(before, @walkers[i], @orders) }
     invariant every later in turn..jobs.size {
       @walkers[Int(jobs[later].person)] == (old @walkers)[Int(jobs[later].person)]
     }
@@ -211,9 +215,11 @@ pub fn Game.is_stalled(self) -> Bool { @jobs().any(job => @lacks_leather_for(job
 
 fn Game.work_on(edit self, job: Job, hours: Count) {
   proved require @walker(job.person).ticket == job.ticket and job.ticket.brought < @day
+  proved require job.grade == grade_due(job.ticket, job.person, @orders)
   claim every i, before in old @walkers { i == Int(job.person) or @walkers[i] == before }
   claim @day == old @day
   claim every i, before in old @walkers { was_at_most_mended(before, @walkers[i], @day) }
+  claim every i, before in old @walkers { got_the_grade_due(before, @walkers[i], @orders) }
 
   if not job.is_begun() { @shop.cut_leather(job.grade, @month()) }
 

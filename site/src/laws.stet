@@ -186,7 +186,7 @@ pub spec fn had_a_fair_morning(before: Walker, after: Walker, day: Day, quote: Q
   had_a_fair_day(before, after, day, quote) and match (before.ticket, after.ticket) {
     (some(ticket), some(kept)) => kept == ticket
     (some(_), none) => not after.sole.is_yours()
-    (none, some(ticket)) => ticket.brought == day
+    (none, some(ticket)) => ticket.brought == day and ticket.stage == :waiting(none)
     (none, none) => true
   }
 }

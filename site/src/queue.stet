@@ -1,4 +1,5 @@
 // The shoes in your shop, in the order that you'll mend them.
+import ./bench_laws { grade_due }
 import ./choice { Count }
 import ./folk { Person }
 import ./orders { Deal, Orders }
@@ -32,6 +33,7 @@ fn job_of(walker: Walker, orders: Orders) -> Job? {
 pub fn jobs(walkers: [Walker], orders: Orders) -> List<Job> {
   proved require every i, walker in walkers { Int(walker.person) == i }
   claim every job in result { walkers.get(Int(job.person))?.ticket == job.ticket }
+  claim every job in result { job.grade == grade_due(job.ticket, job.person, orders) }
   claim every later in 0..result.size {
     every earlier in 0..later { result[earlier].person != result[later].person }
   }
