@@ -2,6 +2,7 @@
 // proves these of every day.
 import ./folk { Person }
 import ./orders { Orders }
+import ./shop { Tool }
 import ./soles { Grade }
 import ./walker { Ticket, Walker }
 
@@ -28,4 +29,70 @@ pub spec fn got_the_grade_due(before: Walker, after: Walker, orders: Orders) -> 
     :waiting(_) => kept.stage == ticket.stage
     :begun(grade, left) => grade == due and left <= hours_due(ticket, before.person, orders)
   }
+}
+
+spec fn hours_given(before: Walker, after: Walker, orders: Orders) -> Int {
+  ticket = before.ticket else return 0
+  due = hours_due(ticket, before.person, orders)
+  match after.ticket?.stage {
+    some(:waiting(_)) => 0
+    some(:begun(_, left)) => due - left
+    none => if after.sole.is_yours() { due } else { 0 }
+  }
+}
+
+// A repair takes its leather on the day that it's begun, and on no other.
+spec fn leather_given(before: Walker, after: Walker, orders: Orders, tools: [Tool]) -> Int {
+  ticket = before.ticket else return 0
+  is_begun = match after.ticket {
+    some(kept) => kept.stage is :begun(_, _)
+    none => after.sole.is_yours()
+  }
+
+  if ticket.stage is :begun(_, _) or not is_begun { return 0 }
+  pieces_for(grade_due(ticket, before.person, orders), tools)
+}
+
+spec fn pieces_for(grade: Grade, tools: [Tool]) -> Int {
+  grade.leather - (if tools.has(:knife) and grade is not :glued | :nailed { 1 } else { 0 })
+}
+
+// The hours that went into the whole town's shoes.
+pub spec fn hours_worked(before: [Walker], after: [Walker], orders: Orders) -> Int {
+  after.sum(walker => hours_given(before.get(Int(walker.person)) else walker, walker, orders))
+}
+
+// The leather that went into the whole town's shoes.
+pub spec fn leather_cut(before: [Walker], after: [Walker], orders: Orders, tools: [Tool]) -> Int {
+  after.sum(
+    walker => leather_given(before.get(Int(walker.person)) else walker, walker, orders, tools)
+  )
+}
+
+// These pieces came off the shelf. Only what it lacked was paid for, at twice the going rate, and
+// rounded up by under a dollar a piece.
+pub spec fn supplied(pieces: Int, shelf: Int, shelf_after: Int, dollars: Int, rate: Int) -> Bool {
+  rushed = max(0, pieces - shelf)
+  shelf_after == max(0, shelf - pieces)
+    and rushed * 2 * rate <= dollars * 100 <= rushed * (2 * rate + 99)
+}
+
+// So the day's totals are the bench's.
+pub proof fn no_work_is_done_before_noon(
+  dawn: [Walker],
+  noon: [Walker],
+  dusk: [Walker],
+  orders: Orders,
+  tools: [Tool],
+) {
+  require dawn.size == noon.size == dusk.size
+  require every i, walker in dusk {
+    Int(walker.person) == i
+      and hours_given(dawn[i], walker, orders) == hours_given(noon[i], walker, orders)
+      and leather_given(dawn[i], walker, orders, tools)
+        == leather_given(noon[i], walker, orders, tools)
+  }
+
+  claim hours_worked(dawn, dusk, orders) == hours_worked(noon, dusk, orders)
+  claim leather_cut(dawn, dusk, orders, tools) == leather_cut(noon, dusk, orders, tools)
 }

@@ -59,6 +59,8 @@ pub fn Books.pages(self) -> List<Page> { @past + [@current] }
 
 pub fn Books.takings(self) -> i128 { all_taken(@past) + taken(@current) }
 
+pub spec fn Books.spent(self) -> Int { opening_cash + @takings() - @cash }
+
 pub fn Books.record(edit self, deed: Deed) {
   claim @takings() == old @takings() + deed.payment()
 

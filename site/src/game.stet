@@ -1,7 +1,7 @@
 // The whole town, and the two ways in which it changes: a day passes, or you make a move. There's
 // no luck in either.
 import json { Json }
-import ./bench_laws { got_the_grade_due, grade_due }
+import ./bench_laws { got_the_grade_due, grade_due, hours_worked, leather_cut, supplied }
 import ./calendar { Day, Month }
 import ./choice { Choice, Count, Price, Quote }
 import ./folk { Gait, Person }
@@ -99,6 +99,17 @@ pub fn Game.play(edit self, move: Move) {
   }
 }
 
+// Since `before`, the shelf and the till have supplied just the leather that went into repairs.
+spec fn Game.cut_leather_once(self, before: Game, rent_paid: Int) -> Bool {
+  supplied(
+    leather_cut(before.walkers, @walkers, @orders, @shop.tools),
+    before.shop.leather,
+    @shop.leather,
+    @shop.books.spent() - before.shop.books.spent() - rent_paid,
+    market.leather_cents(@month()),
+  )
+}
+
 pub fn Game.pass_day(edit self) {
   claim if old @fate == :trading { @day == old @day + 1 } else { identical(self, old self) }
   claim @orders == old @orders
@@ -117,6 +128,14 @@ pub fn Game.pass_day(edit self) {
     }
   }
 
+  claim if old @fate == :trading {
+    hours_worked(old @walkers, @walkers, @orders) <= @shop.hours_a_day()
+  }
+
+  claim if old @fate == :trading {
+    @cut_leather_once(old self, if calendar.day_of_month(@day + 1) == 1 { 60 } else { 0 })
+  }
+
   if @fate != :trading { return }
   @day += 1
   if calendar.day_of_month(@day) == 1 { @open_month() }
@@ -129,6 +148,8 @@ pub fn Game.pass_day(edit self) {
     laws.mending_keeps_a_day_fair(before, noon[i], @walkers[i], @day, @shown_to(before.person))
   }
 
+  proof bench_laws.no_work_is_done_before_noon(old @walkers, noon, @walkers, @orders, @shop.tools)
+  prove @cut_leather_once(old self, 0)
   if calendar.day_of_month(@day + 1) == 1 { @close_month() }
 
   oldest = @day - diary_days
@@ -185,12 +206,17 @@ fn Game.work_the_bench(edit self) {
   claim @day == old @day
   claim every i, before in old @walkers { was_at_most_mended(before, @walkers[i], @day) }
   claim every i, before in old @walkers { got_the_grade_due(before, @walkers[i], @orders) }
+  claim hours_worked(old @walkers, @walkers, @orders) <= @shop.hours_a_day()
+  claim @cut_leather_once(old self, 0)
 
   var hours = @shop.hours_a_day()
   jobs = @jobs()
   for turn, job in jobs {
     invariant every i, before in old @walkers { was_at_most_mended(before, @walkers[i], @day) }
     invariant every i, before in old @walkers { got_the_grade_due(before, @walkers[i], @orders) }
+    invariant hours >= 0
+      and hours_worked(old @walkers, @walkers, @orders) + hours == @shop.hours_a_day()
+    invariant @cut_leather_once(old self, 0)
     invariant every later in turn..jobs.size {
       @walkers[Int(jobs[later].person)] == (old @walkers)[Int(jobs[later].person)]
     }

@@ -1,5 +1,6 @@
 // What you own: the till, the leather and the tools.
 import json { Json }
+import ./bench_laws { supplied }
 import ./books { Books }
 import ./calendar { Month }
 import ./choice { Count }
@@ -53,6 +54,14 @@ pub fn Shop.buy_tool(edit self, tool: Tool) {
 // Takes a sole's leather off the shelf. Any that's missing is rushed from the tannery, on credit
 // if need be.
 pub fn Shop.cut_leather(edit self, grade: Grade, month: Month) {
+  claim supplied(
+    @leather_for(grade),
+    old @leather,
+    @leather,
+    @books.spent() - old @books.spent(),
+    market.leather_cents(month),
+  )
+
   needed = @leather_for(grade)
   from_shelf = min(needed, @leather)
   @leather -= from_shelf
