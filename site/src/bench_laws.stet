@@ -1,8 +1,9 @@
 // What a day at the bench may do, told from the tickets and soles before and after it. game.stet
 // proves these of every day.
+import ./calendar { Day }
 import ./folk { Person }
 import ./orders { Orders }
-import ./shop { Tool }
+import ./shop { Shop, Tool }
 import ./soles { Grade }
 import ./walker { Ticket, Walker }
 
@@ -41,15 +42,17 @@ spec fn hours_given(before: Walker, after: Walker, orders: Orders) -> Int {
   }
 }
 
-// A repair takes its leather on the day that it's begun, and on no other.
-spec fn leather_given(before: Walker, after: Walker, orders: Orders, tools: [Tool]) -> Int {
-  ticket = before.ticket else return 0
-  is_begun = match after.ticket {
+spec fn was_begun_today(before: Walker, after: Walker) -> Bool {
+  before.ticket?.stage is some(:waiting(_)) and match after.ticket {
     some(kept) => kept.stage is :begun(_, _)
     none => after.sole.is_yours()
   }
+}
 
-  if ticket.stage is :begun(_, _) or not is_begun { return 0 }
+// A repair takes its leather on the day that it's begun, and on no other.
+spec fn leather_given(before: Walker, after: Walker, orders: Orders, tools: [Tool]) -> Int {
+  ticket = before.ticket else return 0
+  if not was_begun_today(before, after) { return 0 }
   pieces_for(grade_due(ticket, before.person, orders), tools)
 }
 
@@ -75,6 +78,24 @@ pub spec fn supplied(pieces: Int, shelf: Int, shelf_after: Int, dollars: Int, ra
   rushed = max(0, pieces - shelf)
   shelf_after == max(0, shelf - pieces)
     and rushed * 2 * rate <= dollars * 100 <= rushed * (2 * rate + 99)
+}
+
+// These shoes were left overnight, and need nothing now but your time. A promised pair never waits
+// for leather or money.
+pub spec fn is_ready(walker: Walker, day: Day, orders: Orders, shop: Shop) -> Bool {
+  ticket = walker.ticket else return false
+  needed = pieces_for(grade_due(ticket, walker.person, orders), shop.tools)
+  has_leather = ticket.stage is :begun(_, _) or shop.leather >= needed
+  ticket.brought < day and (ticket.price == 0 or orders.rushes_leather or has_leather)
+}
+
+// No repair was begun today that came in later than this one.
+pub spec fn was_not_overtaken(waiting: Walker, before: [Walker], after: [Walker]) -> Bool {
+  every i, other in before {
+    if after.get(i) is some(later) and was_begun_today(other, later) {
+      other.ticket is some(theirs) and waiting.ticket is some(own) and theirs.brought <= own.brought
+    }
+  }
 }
 
 // So the day's totals are the bench's.

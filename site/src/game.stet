@@ -1,7 +1,9 @@
 // The whole town, and the two ways in which it changes: a day passes, or you make a move. There's
 // no luck in either.
 import json { Json }
-import ./bench_laws { got_the_grade_due, grade_due, hours_worked, leather_cut, supplied }
+import ./bench_laws {
+  got_the_grade_due, grade_due, hours_worked, is_ready, leather_cut, supplied, was_not_overtaken,
+}
 import ./calendar { Day, Month }
 import ./choice { Choice, Count, Price, Quote }
 import ./folk { Gait, Person }
@@ -110,6 +112,17 @@ spec fn Game.cut_leather_once(self, before: Game, rent_paid: Int) -> Bool {
   )
 }
 
+// Since `before`, at most a day's hours have gone into repairs. Nobody who's ready is left waiting
+// unless all of them have, and not to begin on a later arrival.
+spec fn Game.worked_a_day_in_turn(self, before: Game) -> Bool {
+  hours = hours_worked(before.walkers, @walkers, @orders)
+  hours <= @shop.hours_a_day() and every walker in @walkers {
+    if is_ready(walker, @day, @orders, @shop) {
+      hours == @shop.hours_a_day() and was_not_overtaken(walker, before.walkers, @walkers)
+    }
+  }
+}
+
 pub fn Game.pass_day(edit self) {
   claim if old @fate == :trading { @day == old @day + 1 } else { identical(self, old self) }
   claim @orders == old @orders
@@ -128,9 +141,7 @@ pub fn Game.pass_day(edit self) {
     }
   }
 
-  claim if old @fate == :trading {
-    hours_worked(old @walkers, @walkers, @orders) <= @shop.hours_a_day()
-  }
+  claim if old @fate == :trading { @worked_a_day_in_turn(old self) }
 
   claim if old @fate == :trading {
     @cut_leather_once(old self, if calendar.day_of_month(@day + 1) == 1 { 60 } else { 0 })
@@ -206,7 +217,7 @@ fn Game.work_the_bench(edit self) {
   claim @day == old @day
   claim every i, before in old @walkers { was_at_most_mended(before, @walkers[i], @day) }
   claim every i, before in old @walkers { got_the_grade_due(before, @walkers[i], @orders) }
-  claim hours_worked(old @walkers, @walkers, @orders) <= @shop.hours_a_day()
+  claim @worked_a_day_in_turn(old self)
   claim @cut_leather_once(old self, 0)
 
   var hours = @shop.hours_a_day()
@@ -217,6 +228,14 @@ fn Game.work_the_bench(edit self) {
     invariant hours >= 0
       and hours_worked(old @walkers, @walkers, @orders) + hours == @shop.hours_a_day()
     invariant @cut_leather_once(old self, 0)
+    invariant every done in 0..turn {
+      if is_ready(@walker(jobs[done].person), @day, @orders, @shop) {
+        hours == 0 and every later in done + 1..jobs.size {
+          @walker(jobs[later].person) == (old self).walker(jobs[later].person)
+        }
+      }
+    }
+
     invariant every later in turn..jobs.size {
       @walkers[Int(jobs[later].person)] == (old @walkers)[Int(jobs[later].person)]
     }

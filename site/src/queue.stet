@@ -30,12 +30,23 @@ fn job_of(walker: Walker, orders: Orders) -> Job? {
 }
 
 // You finish what you've begun, and then it's first come, first served.
+spec fn is_in_turn(first: Job, second: Job) -> Bool {
+  if first.is_begun() != second.is_begun() { return first.is_begun() }
+  first.ticket.brought <= second.ticket.brought
+}
+
 pub fn jobs(walkers: [Walker], orders: Orders) -> List<Job> {
   proved require every i, walker in walkers { Int(walker.person) == i }
   claim every job in result { walkers.get(Int(job.person))?.ticket == job.ticket }
   claim every job in result { job.grade == grade_due(job.ticket, job.person, orders) }
+  claim every walker in walkers {
+    walker.ticket is none or any job in result { job.person == walker.person }
+  }
+
   claim every later in 0..result.size {
-    every earlier in 0..later { result[earlier].person != result[later].person }
+    every earlier in 0..later {
+      result[earlier].person != result[later].person and is_in_turn(result[earlier], result[later])
+    }
   }
 
   found = walkers.filter_map(walker => job_of(walker, orders))
