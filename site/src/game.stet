@@ -9,7 +9,7 @@ import ./choice { Choice, Count, Price, Quote }
 import ./folk { Gait, Person }
 import ./laws { had_a_fair_day, had_a_fair_morning, prices_on_show, was_at_most_mended }
 import ./market { Lot }
-import ./orders { Order, Orders }
+import ./orders { Deal, Order, Orders }
 import ./queue { Job }
 import ./shop { Shop, Tool }
 import ./soles { Grade, StickOn }
@@ -78,6 +78,8 @@ pub fn Game.votes_for(self, option: Choice) -> Size {
 
 pub type Move = order(Order) | buy_leather(Lot) | buy_tool(Tool) | pick_grade(Person, Grade)
 
+spec fn Game.may_fit(self, grade: Grade) -> Bool { @fate == :trading and @shop.can_make(grade) }
+
 pub fn Game.play(edit self, move: Move) {
   // No move of yours can wear a sole, change a memory, cut a promise short or raise a bill.
   claim every i, before in old @walkers {
@@ -85,7 +87,44 @@ pub fn Game.play(edit self, move: Move) {
       and @walkers[i].memory == before.memory
       and @walkers[i].promise == before.promise
       and @walkers[i].ticket?.price == before.ticket?.price
+      and @walkers[i].ticket?.brought == before.ticket?.brought
       and @walkers[i].paid_you == before.paid_you
+      and @walkers[i].paid_nick == before.paid_nick
+  }
+
+  claim @day == old @day and @fate == old @fate and @nicks_price == old @nicks_price
+
+  // A pick changes only its own repair, and only until that's begun, so no work is done twice.
+  claim every i, before in old @walkers {
+    stage = before.ticket?.stage
+    if move is :pick_grade(person, grade)
+        and person == before.person
+        and stage is some(:waiting(_))
+        and @may_fit(grade) {
+      @walkers[i].ticket?.stage == :waiting(grade)
+    } else {
+      @walkers[i].ticket?.stage == stage
+    }
+  }
+
+  // A standing order for soles stands until you give another for the same deal and gait.
+  claim every deal: Deal {
+    every gait: Gait {
+      if move is :order(:fit(its_deal, its_gait, grade))
+          and (its_deal, its_gait) == (deal, gait)
+          and @may_fit(grade) {
+        @orders.grade(deal, gait) == grade
+      } else {
+        @orders.grade(deal, gait) == (old @orders).grade(deal, gait)
+      }
+    }
+  }
+
+  // You get what you pay for, and pay for what you get.
+  claim @shop == old @shop or match move {
+    :buy_leather(lot) => @shop.bought(old @shop, lot.pieces, [], lot.price(@month()))
+    :buy_tool(tool) => @shop.bought(old @shop, 0, [tool], tool.price)
+    else => false
   }
 
   if @fate != :trading { return }

@@ -35,6 +35,12 @@ pub fn Shop.leather_for(self, grade: Grade) -> Count {
 
 pub fn Shop.can_afford(self, price: Int) -> Bool { price <= @books.cash }
 
+pub spec fn Shop.bought(self, before: Shop, pieces: Int, tools: [Tool], price: Int) -> Bool {
+  @leather == before.leather + pieces
+    and @tools == before.tools + tools
+    and @books.cash == before.books.cash - price
+}
+
 pub fn Shop.buy_leather(edit self, lot: Lot, month: Month) {
   claim identical(self, old self) or @books.cash >= 0
 
