@@ -1,6 +1,7 @@
 import ./folk { Gait }
 import ./game { Game, Move }
-import ./orders { Deal }
+import ./orders { Deal, Tag }
+import ./shop { Tool }
 import ./soles { Grade }
 
 pub fn game_with(moves: [Move]) -> Game {
@@ -16,4 +17,40 @@ pub fn pass_days(edit game: Game, days: Int) {
 // The moves that give every gait the same grade.
 pub fn fitting(deal: Deal, grade: Grade) -> List<Move> {
   Gait.all.map(gait => Move.order(:fit(deal, gait, grade)))
+}
+
+// A drawn number is mostly tiny or huge, so plans draw from prices at which the town is divided.
+pub table Rate | job: Tag | light_fee: Tag | middling_fee: Tag | heavy_fee: Tag {
+  usual        | 18       | 30             | 50                | 80
+  cheap        | 8        | 15             | 25                | 40
+  firm         | 26       | 40             | 65                | 100
+  dear         | 36       | 55             | 85                | 140
+}
+
+pub type Offer = jobs | promises | both
+
+pub data Plan {
+  offer: Offer,
+  job_rate: Rate,
+  promise_rate: Rate,
+  job_grades: [Grade; 3],
+  promise_grades: [Grade; 3],
+  tools: [Bool; 5],
+}
+
+pub fn adopt(edit game: Game, plan: Plan) {
+  for tool in Tool.all {
+    if plan.tools[Int(tool)] { game.play(:buy_tool(tool)) }
+  }
+
+  game.play(:order(:take_jobs(plan.offer != :promises)))
+  game.play(:order(:offer_promise(plan.offer != :jobs)))
+  game.play(:order(:charge(plan.job_rate.job)))
+  game.play(:order(:ask_fee(:light, plan.promise_rate.light_fee)))
+  game.play(:order(:ask_fee(:middling, plan.promise_rate.middling_fee)))
+  game.play(:order(:ask_fee(:heavy, plan.promise_rate.heavy_fee)))
+  for gait in Gait.all {
+    game.play(:order(:fit(:job, gait, plan.job_grades[Int(gait)])))
+    game.play(:order(:fit(:promise, gait, plan.promise_grades[Int(gait)])))
+  }
 }
