@@ -18,6 +18,12 @@ pub data Due { key person: Person, make: Make, day: Day }
 
 // This is none for shoes that are already in your shop.
 pub fn wears_through(walker: Walker, today: Day) -> Day? {
+  spec left = walker.sole.steps_left()
+  claim (result is none) == (left == 0)
+  claim if result is some(day) {
+    (day - 1 - today) * walker.person.pace < left <= (day - today) * walker.person.pace
+  }
+
   if walker.sole.is_worn_through() { return none }
   today + walker.sole.days_left(walker.person.pace)
 }

@@ -1,5 +1,6 @@
 import ./game { Move }
-import ./helpers { fitting, game_with, pass_days }
+import ./helpers { Plan, adopt, fitting, game_with, pass_days }
+import ./market { Lot }
 
 test "every sole wears through on the very day forecast" (moves: List<Move>, days: u8) {
   var town = game_with([:order(:rush_leather(true))] + moves)
@@ -28,6 +29,106 @@ test "the outlook comes true for a cobbler who buys leather in their own way" {
   expect outlook.pages.size == 36
   expect outlook.pages.map(page => (page.repairs, page.jobs, page.fees))
     == town.shop.books.pages().map(page => (page.repairs, page.jobs, page.fees))
+}
+
+fn trade_until(edit town: Game, day: Day, lot: Lot, reorder_below: Int) {
+  while town.day < day and town.fate == :trading {
+    if town.shop.leather < reorder_below { town.play(:buy_leather(lot)) }
+    town.pass_day()
+  }
+}
+
+type Year = Int where 1 <= it <= 10
+type DayOfYear = Int where 0 <= it < 365
+
+// A steady trade until `day`, but for the last `lead` days, which follow the plan.
+fn town_on(day: Day, plan: Plan, lead: Int) -> Game {
+  var town = game_with([:order(:offer_promise(true)), :order(:charge(22))])
+  trade_until(edit town, max(0, day - lead), :side, 20)
+  expect town.fate != :evicted
+  adopt(edit town, plan)
+  trade_until(edit town, day, :side, 20)
+  town
+}
+
+// Plays on to the chart's end, and checks each bar and each pile against what happens.
+fn expect_the_chart_to_come_true(take town: Game) {
+  outlook = look_ahead(town)
+  chart = columns(town, outlook)
+  expect chart.map(column => column.month)
+    == List.filled_by(36, i => min(max(0, town.month() - 6), 84) + i)
+
+  var is_watched = town.walkers.map(walker => walker.ticket is none)
+  var holes = List<Due>()
+  town.play(:order(:rush_leather(true)))
+  while calendar.month_of(town.day + 1) <= chart[35].month and town.fate == :trading {
+    makes = town.walkers.map(walker => walker.sole.make)
+    trade_until(edit town, town.day + 1, :side, 20)
+    for i, walker in town.walkers {
+      if is_watched[i] and (walker.ticket is not none or walker.sole.walked == 0) {
+        holes.push(Due { person: walker.person, make: makes[i], day: town.day })
+        is_watched[i] = false
+      }
+    }
+  }
+
+  pages = town.shop.books.pages()
+  for column in chart {
+    // Leather by the side has its own price, so an eviction may come in another month.
+    if town.fate == :evicted and column.month > town.month() { break }
+    expect column.dues.sorted_by(due => (due.day, Int(due.person)))
+      == holes.filter(hole => calendar.month_of(hole.day) == column.month)
+    if outlook.eviction is some(day) and column.month > calendar.month_of(day) {
+      expect column.repairs is none
+    } else {
+      (foretold, page) = (outlook.pages[column.month], pages[column.month])
+      expect column.repairs == page.repairs
+      expect Page { ..foretold, leather: page.leather } == page
+    }
+  }
+}
+
+test "the chart comes true on any plan, from any day" (
+  plan: Plan,
+  year: Year,
+  day: DayOfYear,
+  lead: u8,
+) {
+  set_time_limit(2m)
+  expect_the_chart_to_come_true(town_on((year - 1) * 365 + day, plan, lead))
+}
+
+const mixed_plan = Plan {
+  offer: :both,
+  job_rate: :firm,
+  promise_rate: :usual,
+  job_grades: [:nailed, :stitched, :stitched],
+  promise_grades: [:stitched, :stitched, :welted],
+  tools: [true; 5],
+}
+
+test "the chart comes true in the last three years, as it stops sliding" {
+  // These are in the middle of a month, on each side of the last slide, and at the very end.
+  day = each(2_569, 2_737, 2_738, 2_769, 2_935, 3_300, 3_634, 3_648, 3_649)
+  town = town_on(day, mixed_plan, 100)
+  expect town.day == day and look_ahead(town).pages.size == min(town.month() + 30, 120)
+  expect look_ahead(town).eviction is none
+  expect_the_chart_to_come_true(town)
+}
+
+test "the books and any eviction come true for a cobbler who buys by the bundle" (
+  plan: Plan,
+  year: Year,
+  day: DayOfYear,
+) {
+  set_time_limit(2m)
+  var town = town_on((year - 1) * 365 + day, plan, 0)
+  outlook = look_ahead(town)
+  last_month = columns(town, outlook)[35].month
+  town.play(:order(:rush_leather(true)))
+  trade_until(edit town, calendar.first_day(last_month + 1) - 1, :bundle, 6)
+  expect outlook.pages == town.shop.books.pages()
+  expect outlook.eviction == if town.fate == :evicted { some(town.day) } else { none }
 }
 
 test "the outlook sees an eviction coming, and has no months after it" {
