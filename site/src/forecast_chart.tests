@@ -78,3 +78,28 @@ test "as the months go by, the piles and the bands slide along with them" {
   // The outlook has grown to cover the months that have come into view.
   expect tab.attribute(css("#month-36 .repairs"), "height") != "0"
 }
+
+test "the forecast takes in the customers who were lost while the shelf was bare" {
+  tab = open_tab("/")
+  tab.click("Sprint")
+  tab.click("Play")
+  test_tabs.wait(1s)
+  expect tab.texts(css("#date, #leather")) == ["27 April, Year 1", "0"]
+
+  tab.click("March")
+  tab.click("Play")
+  test_tabs.wait(3.08s)
+  tab.click("Pause")
+  expect tab.texts(css("#date")) == ["27 May, Year 1"]
+
+  // This is the most that May can still bring, with leather from now on.
+  var town = helpers.game_with([])
+  helpers.pass_days(edit town, 56)
+  town.play(:order(:rush_leather(true)))
+  helpers.pass_days(edit town, 4)
+  tab.hover(css("#month-1"))
+  expect tab.has_text(
+    css("#reading"),
+    "May, Year 1: {town.shop.books.current.repairs} repairs expected.",
+  )
+}

@@ -35,8 +35,11 @@ pub var overlay: Overlay? = none
 pub var stride = 0.0
 
 // The town at your latest move or the start of the month. The days since then were all foreseen,
-// so the outlook needn't be worked out again for them.
+// so the outlook needn't be worked out again for them, unless work was held up for leather.
 var settled = @saved.value.town
+
+// The outlook plays out years, which is too much for every frame, so it catches up at a pause.
+var was_held_up = false
 
 pub live outlook = forecast.look_ahead(@settled)
 pub live is_over = @town.fate != :trading
@@ -50,6 +53,7 @@ pub fn play(move: Move) {
 
 fn settle() {
   @settled = @town
+  @was_held_up = false
   save()
 }
 
@@ -102,7 +106,7 @@ pub fn toggle_clock() {
 
 fn pause() {
   @is_running = false
-  save()
+  if @was_held_up { settle() } else { save() }
 }
 
 pub fn skip_to_customer() {
@@ -118,11 +122,13 @@ pub fn skip_to_customer() {
 fn pass_day() -> Bool {
   was_stalled = @town.is_stalled()
   @town.pass_day()
+  is_stalled = @town.is_stalled()
+  if is_stalled { @was_held_up = true }
   award_medals()
   if @is_over { finish() }
   if calendar.day_of_month(@town.day) == 1 { settle() }
 
-  has_run_out = @town.is_stalled() and not was_stalled
+  has_run_out = is_stalled and not was_stalled
   if has_run_out {
     toasts.show("You're short of leather, so the clock has stopped.", kind: :warning)
   }
