@@ -13,3 +13,9 @@ test "every day falls inside its month" (day: u16) {
   month = month_of(day)
   expect first_day(month) <= day < first_day(month + 1)
 }
+
+test "each month has its usual length, in the first year and the last" {
+  april = each(0, 108)
+  expect List.filled_by(12, i => first_day(april + i + 1) - first_day(april + i))
+    == [30, 31, 30, 31, 31, 30, 31, 30, 31, 31, 28, 31]
+}

@@ -33,3 +33,11 @@ test "a promise that goes unused feels dearer each year" {
   expect reckon(:promise, usual, idle, :steady) == 98
   expect choose(Quote { ..usual, job: none }, idle, :steady) == :nicks
 }
+
+test "people look 6, 12 or 18 months ahead, and count a day's wait as $4, $2 or $1" {
+  known = Memory { your_sole: 2_000, nicks_sole: 15, your_wait: 10 }
+  expect Temper.all.map(temper => reckon(:nicks, usual, known, temper))
+    == [some(182), some(365), some(547)]
+  expect Temper.all.map(temper => reckon(:job, usual, known, temper))
+    == [some(60), some(40), some(30)]
+}

@@ -1,3 +1,4 @@
+import ./books { Page }
 import ./helpers { fitting, game_with, pass_days }
 
 test "the mail carrier is the first customer, and the bench serves people in turn" {
@@ -80,4 +81,55 @@ test "the impatient errand runner walks out of the first queue, and the books co
   pass_days(edit game, 8)
   expect game.diary.filter(entry => entry.deed == :walked_out).map(entry => entry.person) == [:pip]
   expect game.shop.books.current.walkouts == 1
+}
+
+// What a neighbor would say that someone did today, leaving out any promise that they signed.
+fn deeds_seen(before: Walker, after: Walker) -> List<Deed> {
+  var deeds = List<Deed>()
+  if before.promise is not none and after.promise is none { deeds.push(:lapsed) }
+  match (before.ticket, after.ticket, after.sole.make) {
+    (some(ticket), none, :yours(grade)) => deeds.push(:collected(grade, ticket.price))
+    (some(_), none, :nicks(_)) => deeds.push(:walked_out)
+    (none, none, _) if after.sole.walked == 0 => deeds.push(:chose_nick)
+    (none, some(_), _) => deeds.push(:brought_in)
+    else => {}
+  }
+
+  deeds
+}
+
+test "through a whole lease, the diary and the ledger tell what happened, and Nick's soles improve" {
+  var game = game_with([:order(:offer_promise(true)), :order(:charge(22))])
+  var seen = Page {}
+  while game.fate == :trading {
+    if game.shop.leather < 20 { game.play(:buy_leather(:side)) }
+    yesterday = copy game.walkers
+    game.pass_day()
+    if calendar.day_of_month(game.day) == 1 { seen = Page {} }
+
+    for i, after in game.walkers {
+      deeds = deeds_seen(yesterday[i], after)
+      if after.promise is some(promise) and promise.signed == game.day {
+        seen.fees += promise.fee
+      } else {
+        entries = game.diary.filter(entry => entry.day == game.day and entry.person == after.person)
+        expect entries.map(entry => entry.deed) == deeds
+      }
+
+      seen.walkouts += deeds.count(deed => deed == :walked_out)
+      if deeds.last() is some(:collected(_, price)) {
+        seen.repairs += 1
+        seen.jobs += price
+      }
+
+      if after.sole.walked == 0 and after.sole.make is :nicks(stick_on) {
+        expect stick_on == StickOn.all[min(2, game.day / (3 * 365))]
+      }
+    }
+
+    expect Page { ..game.shop.books.current, leather: 0, rent: 0 } == seen
+  }
+
+  expect (game.fate, game.day) == (:retired, 3_649)
+  expect game.shop.books.pages().map(page => page.rent) == List.filled(120, 60)
 }

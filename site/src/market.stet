@@ -38,6 +38,14 @@ pub fn rush_price(pieces: Count, month: Month) -> Count {
 // Nick charges $15 when he has all eighty, and undercuts harder the more of them you take.
 pub fn nicks_price(his_customers: Size) -> Price { 10 + his_customers / 16 }
 
+test nicks_price {
+  80 => 15
+  79 => 14
+  16 => 11
+  15 => 10
+  0  => 10
+}
+
 pub table nicks_stick_on(year: Int) -> StickOn {
   1..=3 => :pasteboard
   4..=6 => :rubber

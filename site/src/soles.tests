@@ -14,3 +14,8 @@ test "a sole has something left until its very last step" {
 test "it doesn't matter how the steps are split up" (make: Make, first: u32, second: u32) {
   expect Sole(make).after(first).after(second) == Sole(make).after(Int(first) + second)
 }
+
+test "each grade lasts twice as long as the one before, and Nick's improve a little" {
+  expect Grade.all.map(grade => Sole(:yours(grade)).days_left(10_000)) == [50, 100, 200, 400, 800]
+  expect StickOn.all.map(stick_on => Sole(:nicks(stick_on)).days_left(10_000)) == [50, 65, 80]
+}

@@ -1,4 +1,6 @@
+import json
 import test_tabs { css, open_tab, wait }
+import ./helpers { game_with, pass_days }
 
 with test_tabs
 
@@ -35,4 +37,34 @@ test "the clock waits while a card is open" {
   expect tab.texts(css("#date")) == ["1 April, Year 1"]
   wait(500ms)
   expect tab.texts(css("#date")) == ["2 April, Year 1"]
+}
+
+test "a card tells of a sole of yours, and a promise that went unused" {
+  var town = game_with([
+    :order(:offer_promise(true)), :order(:take_jobs(false)), :order(:ask_fee(:light, 10)),
+  ])
+  pass_days(edit town, 368)
+  tab = open_tab("/")
+  tab.store(:local, "lease", `{"town":` + json.encode(town) + "}")
+  tab.click(css("#walker-emil"))
+
+  // His stitched soles were fitted on 7 April, and last 435 days at 4,600 steps a day.
+  expect tab.texts(css("dialog dd"))
+    == ["Stitched, 17% left", "16 June, Year 2", "Through 3 April, Year 3", "You $20, and Nick $0"]
+  expect tab.has_text(css("blockquote"), "Yours have lasted me 12 months.”")
+  expect tab.texts(css(".diary li"))[2..4]
+    == ["4 Apr Emil Roth renewed for $10", "4 Apr Ines Duarte let your promise lapse"]
+
+  // Kit's last 834 days, so the second year's promise buys nothing.
+  pass_days(edit town, 365)
+  tab.store(:local, "lease", `{"town":` + json.encode(town) + "}")
+  tab.click(css("#walker-kit"))
+  expect tab.has_text(css("blockquote"), "I've paid for 1 year without needing you.”")
+}
+
+test "a card tells of a wait" {
+  tab = open_tab("/")
+  for _ in 0..3 { tab.click("Next customer") }
+  tab.click(css("#walker-mabel"))
+  expect tab.has_text(css("blockquote"), "for yours. As I recall, you kept me 2 days.”")
 }
