@@ -98,7 +98,7 @@ pub spec fn was_not_overtaken(waiting: Walker, before: [Walker], after: [Walker]
   }
 }
 
-// So the day's totals are the bench's.
+// If the morning adds nothing to anyone's share, then the day's totals are the bench's.
 pub proof fn no_work_is_done_before_noon(
   dawn: [Walker],
   noon: [Walker],

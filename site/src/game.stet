@@ -151,8 +151,8 @@ spec fn Game.cut_leather_once(self, before: Game, rent_paid: Int) -> Bool {
   )
 }
 
-// Since `before`, at most a day's hours have gone into repairs. Nobody who's ready is left waiting
-// unless all of them have, and not to begin on a later arrival.
+// Since `before`, at most a day's hours have gone into repairs. If anyone who's ready is still
+// waiting, then all of them have, and no later arrival's repair was begun.
 spec fn Game.worked_a_day_in_turn(self, before: Game) -> Bool {
   hours = hours_worked(before.walkers, @walkers, @orders)
   hours <= @shop.hours_a_day() and every walker in @walkers {
@@ -182,6 +182,7 @@ pub fn Game.pass_day(edit self) {
 
   claim if old @fate == :trading { @worked_a_day_in_turn(old self) }
 
+  // Nothing else leaves the till but the rent, on a month's last day.
   claim if old @fate == :trading {
     @cut_leather_once(old self, if calendar.day_of_month(@day + 1) == 1 { 60 } else { 0 })
   }
@@ -192,6 +193,8 @@ pub fn Game.pass_day(edit self) {
   @walk_the_town()
   spec noon = @walkers
   @work_the_bench()
+
+  // A fair morning and then a turn at the bench make a fair day, and all its work is the bench's.
   prove every i, before in old @walkers {
     had_a_fair_day(before, @walkers[i], @day, @shown_to(before.person))
   } by {
@@ -200,6 +203,7 @@ pub fn Game.pass_day(edit self) {
 
   proof bench_laws.no_work_is_done_before_noon(old @walkers, noon, @walkers, @orders, @shop.tools)
   prove @cut_leather_once(old self, 0)
+
   if calendar.day_of_month(@day + 1) == 1 { @close_month() }
 
   oldest = @day - diary_days
@@ -241,8 +245,6 @@ fn Game.walk_the_town(edit self) {
       )
     }
 
-    invariant every later in i..80 { @walkers[later] == (old @walkers)[later] }
-
     person = @walkers[i].person
     quote = @quote_for(person)
     deeds = @walkers[i].pass_day(day, quote, stick_on)
@@ -263,7 +265,6 @@ fn Game.work_the_bench(edit self) {
   jobs = @jobs()
   for turn, job in jobs {
     invariant every i, before in old @walkers { was_at_most_mended(before, @walkers[i], @day) }
-    invariant every i, before in old @walkers { got_the_grade_due(before, @walkers[i], @orders) }
     invariant hours >= 0
       and hours_worked(old @walkers, @walkers, @orders) + hours == @shop.hours_a_day()
     invariant @cut_leather_once(old self, 0)

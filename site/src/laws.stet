@@ -136,7 +136,7 @@ spec fn owes_or_paid(after: Walker, bill: Int, paid: Int) -> Bool {
   }
 }
 
-// They ran that errand, and paid for nothing else but a renewal.
+// They ran the errand that their reckoning gives, and paid for nothing else but a renewal.
 spec fn went_by_their_reckoning(before: Walker, after: Walker, day: Day, quote: Quote) -> Bool {
   paid_you = after.paid_you - before.paid_you - (renewal_fee(before, day, quote) else 0)
   paid_nick = after.paid_nick - before.paid_nick
