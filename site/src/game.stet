@@ -164,7 +164,7 @@ spec fn Game.worked_a_day_in_turn(self, before: Game) -> Bool {
 
 pub fn Game.pass_day(edit self) {
   claim if old @fate == :trading { @day == old @day + 1 } else { identical(self, old self) }
-  claim @orders == old @orders
+  claim @orders == old @orders and @shop.tools == old @shop.tools
 
   claim if old @fate == :trading and calendar.day_of_month(@day) == 1 and @month() % 3 == 0 {
     @nicks_price == market.nicks_price(80 - old @shod_count())

@@ -19,3 +19,8 @@ test "each grade lasts twice as long as the one before, and Nick's improve a lit
   expect Grade.all.map(grade => Sole(:yours(grade)).days_left(10_000)) == [50, 100, 200, 400, 800]
   expect StickOn.all.map(stick_on => Sole(:nicks(stick_on)).days_left(10_000)) == [50, 65, 80]
 }
+
+test "a better grade takes more leather and more hours" {
+  expect Grade.all.map(grade => grade.leather) == [1, 2, 3, 4, 6]
+  expect Grade.all.map(grade => grade.hours) == [3, 6, 10, 14, 20]
+}
