@@ -103,3 +103,34 @@ test "the forecast takes in the customers who were lost while the shelf was bare
     "May, Year 1: {town.shop.books.current.repairs} repairs expected.",
   )
 }
+
+test "the forecast keeps up with a bare shelf while the clock is running" {
+  tab = open_tab("/")
+  tab.click("Sprint")
+  tab.click("Play")
+  test_tabs.wait(1s)
+  tab.click("March")
+  tab.click("Play")
+  test_tabs.wait(3.08s)
+  expect tab.texts(css("#date, .go")) == ["27 May, Year 1", "Pause"]
+
+  // Nothing has been mended in May, and its last four days have time for three pairs.
+  reading = tab.attribute(css("#month-1"), "aria-label") else ""
+  expect reading.cut('.').0 == "May, Year 1: 3 repairs expected"
+}
+
+test "an eviction is foreseen as soon as rushed leather has brought it on" {
+  tab = open_tab("/")
+  tab.click("Supplies")
+  tab.click("Rush leather when I run out")
+  tab.click("Sprint")
+  tab.click("Play")
+  test_tabs.wait(1.4s)
+  tab.click("Pause")
+  expect tab.has_text(css("#date"), "May, Year 1")
+  reading = tab.texts(css("#reading"))
+
+  tab.reload()
+  expect tab.has_text(css("#reading"), "you'd be evicted")
+  expect reading == tab.texts(css("#reading"))
+}
