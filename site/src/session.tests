@@ -1,5 +1,5 @@
 import test_tabs { css, open_tab, wait }
-import ./helpers { game_with, pass_days }
+import ./helpers { Plan, adopt, game_with, pass_days }
 
 with test_tabs
 
@@ -78,4 +78,25 @@ test "a finished lease is ranked, and its fortune outlasts the next one" {
   tab.click("Charge by the job")
   for _ in 0..12 { tab.click("Next customer") }
   expect tab.texts(css("#best")) == ["Your best is ${fortune.with_commas()}."]
+}
+
+test "whatever the shelf holds, the running forecast is the one that a reload works out afresh" (
+  plan: Plan,
+  rushes: Bool,
+  day: u8,
+) {
+  set_time_limit(2m)
+  var start = game_with([:order(:rush_leather(rushes))])
+  adopt(edit start, plan)
+  pass_days(edit start, day)
+  tab = open_tab("/")
+  tab.store(:local, "lease", json.encode(Save { town: start }))
+  tab.set_frame_rate(4)
+  tab.click("Sprint")
+  tab.click("Play")
+  wait(800ms)
+
+  shown = tab.texts(css("#date, #reading, .spell"))
+  tab.reload()
+  expect tab.texts(css("#date, #reading, .spell")) == shown
 }
