@@ -50,13 +50,16 @@ fn first_month(town: Game) -> Month {
 // The books as they'll stand at the end of the chart, or at the eviction if that comes first.
 pub data Outlook { pages: List<Page>, eviction: Day? }
 
+// The outlook buys leather here. You may not, and then the days go otherwise than it foresaw.
+pub fn would_restock(town: Game) -> Bool { town.shop.leather < Grade.heirloom.leather }
+
 // The town has no luck in it, so playing on in a copy tells exactly what will happen if you change
 // nothing, and buy leather by the bundle as you need it.
 pub fn look_ahead(take town: Game) -> Outlook {
   end = calendar.first_day(first_month(town) + months_shown) - 1
   town.play(:order(:rush_leather(true)))
   while town.day < end and town.fate == :trading {
-    if town.shop.leather < Grade.heirloom.leather { town.play(:buy_leather(:bundle)) }
+    if would_restock(town) { town.play(:buy_leather(:bundle)) }
     town.pass_day()
   }
 

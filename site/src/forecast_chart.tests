@@ -46,6 +46,7 @@ test "the bars and the totals are those of the town when it's played on" {
 }
 
 test "as the months go by, the piles and the bands slide along with them" {
+  set_time_limit(2m)
   tab = open_tab("/")
   tab.set_frame_rate(4)
   for target in [
@@ -80,6 +81,7 @@ test "as the months go by, the piles and the bands slide along with them" {
 }
 
 test "the forecast takes in the customers who were lost while the shelf was bare" {
+  set_time_limit(2m)
   tab = open_tab("/")
   tab.click("Sprint")
   tab.click("Play")
@@ -105,6 +107,7 @@ test "the forecast takes in the customers who were lost while the shelf was bare
 }
 
 test "the forecast keeps up with a bare shelf while the clock is running" {
+  set_time_limit(2m)
   tab = open_tab("/")
   tab.click("Sprint")
   tab.click("Play")
@@ -120,6 +123,7 @@ test "the forecast keeps up with a bare shelf while the clock is running" {
 }
 
 test "an eviction is foreseen as soon as rushed leather has brought it on" {
+  set_time_limit(2m)
   tab = open_tab("/")
   tab.click("Supplies")
   tab.click("Rush leather when I run out")

@@ -34,12 +34,9 @@ pub var overlay: Overlay? = none
 // How long the walkers have been on the move, in seconds at a stroll. Only the map uses it.
 pub var stride = 0.0
 
-// The town at your latest move or the start of the month. The days since then were all foreseen,
-// so the outlook needn't be worked out again for them, unless work was held up for leather.
+// The town that the outlook is worked out from. That plays out years, so this only moves on after a
+// move, a new month or a day that the outlook may not have foreseen.
 var settled = @saved.value.town
-
-// The outlook plays out years, which is too much for every frame, so it catches up at a pause.
-var was_held_up = false
 
 pub live outlook = forecast.look_ahead(@settled)
 pub live is_over = @town.fate != :trading
@@ -53,7 +50,6 @@ pub fn play(move: Move) {
 
 fn settle() {
   @settled = @town
-  @was_held_up = false
   save()
 }
 
@@ -106,7 +102,7 @@ pub fn toggle_clock() {
 
 fn pause() {
   @is_running = false
-  if @was_held_up { settle() } else { save() }
+  save()
 }
 
 pub fn skip_to_customer() {
@@ -122,13 +118,12 @@ pub fn skip_to_customer() {
 fn pass_day() -> Bool {
   was_stalled = @town.is_stalled()
   @town.pass_day()
-  is_stalled = @town.is_stalled()
-  if is_stalled { @was_held_up = true }
+  if forecast.would_restock(@town) { @settled = @town }
   award_medals()
   if @is_over { finish() }
   if calendar.day_of_month(@town.day) == 1 { settle() }
 
-  has_run_out = is_stalled and not was_stalled
+  has_run_out = @town.is_stalled() and not was_stalled
   if has_run_out {
     toasts.show("You're short of leather, so the clock has stopped.", kind: :warning)
   }

@@ -89,11 +89,12 @@ test "whatever the shelf holds, the running forecast is the one that a reload wo
   var start = game_with([:order(:rush_leather(rushes))])
   adopt(edit start, plan)
   pass_days(edit start, day)
-  tab = open_tab("/")
+  tab = test_tabs.open_blank_tab()
   tab.store(:local, "lease", json.encode(Save { town: start }))
+  tab.visit("/")
   tab.set_frame_rate(4)
-  tab.click("Sprint")
-  tab.click("Play")
+  tab.press("3")
+  tab.press("p")  // The button is disabled if the plan has already led to eviction.
   wait(800ms)
 
   shown = tab.texts(css("#date, #reading, .spell"))
