@@ -1,5 +1,5 @@
 import ./game { Move }
-import ./helpers { Plan, adopt, fitting, game_with, pass_days }
+import ./helpers { Plan, adopt, fitting, game_with, mixed_plan, pass_days }
 import ./market { Lot }
 
 test "every sole wears through on the very day forecast" (moves: List<Move>, days: u8) {
@@ -96,15 +96,6 @@ test "the chart comes true on any plan, from any day" (
 ) {
   set_time_limit(2m)
   expect_the_chart_to_come_true(town_on((year - 1) * 365 + day, plan, lead))
-}
-
-const mixed_plan = Plan {
-  offer: :both,
-  job_rate: :firm,
-  promise_rate: :usual,
-  job_grades: [:nailed, :stitched, :stitched],
-  promise_grades: [:stitched, :stitched, :welted],
-  tools: [true; 5],
 }
 
 test "the chart comes true in the last three years, as it stops sliding" {

@@ -38,6 +38,15 @@ pub data Plan {
   tools: [Bool; 5],
 }
 
+pub const mixed_plan = Plan {
+  offer: :both,
+  job_rate: :firm,
+  promise_rate: :usual,
+  job_grades: [:nailed, :stitched, :stitched],
+  promise_grades: [:stitched, :stitched, :welted],
+  tools: [true; 5],
+}
+
 pub fn adopt(edit game: Game, plan: Plan) {
   for tool in Tool.all {
     if plan.tools[Int(tool)] { game.play(:buy_tool(tool)) }

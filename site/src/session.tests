@@ -1,5 +1,5 @@
 import test_tabs { css, open_tab, wait }
-import ./helpers { Plan, adopt, game_with, pass_days }
+import ./helpers { Offer, Plan, adopt, game_with, mixed_plan, pass_days }
 
 with test_tabs
 
@@ -80,21 +80,18 @@ test "a finished lease is ranked, and its fortune outlasts the next one" {
   expect tab.texts(css("#best")) == ["Your best is ${fortune.with_commas()}."]
 }
 
-test "whatever the shelf holds, the running forecast is the one that a reload works out afresh" (
-  plan: Plan,
-  rushes: Bool,
-  day: u8,
-) {
+// Each run plays out the forecast several times, which is too slow for drawn plans.
+test "whatever the shelf holds, the running forecast is the one that a reload works out afresh" {
   set_time_limit(2m)
-  var start = game_with([:order(:rush_leather(rushes))])
-  adopt(edit start, plan)
-  pass_days(edit start, day)
+  var start = game_with([:order(:rush_leather(each(false, true)))])
+  adopt(edit start, Plan { ..mixed_plan, offer: each(Offer.jobs, Offer.promises, Offer.both) })
+  pass_days(edit start, each(0, 31, 64, 200))
   tab = test_tabs.open_blank_tab()
   tab.store(:local, "lease", json.encode(Save { town: start }))
   tab.visit("/")
   tab.set_frame_rate(4)
-  tab.press("3")
-  tab.press("p")  // The button is disabled if the plan has already led to eviction.
+  tab.click("Sprint")
+  tab.click("Play")
   wait(800ms)
 
   shown = tab.texts(css("#date, #reading, .spell"))
