@@ -138,3 +138,13 @@ test "an eviction is foreseen as soon as rushed leather has brought it on" {
   expect tab.has_text(css("#reading"), "you'd be evicted")
   expect reading == tab.texts(css("#reading"))
 }
+
+test "a month's figures can be read from the keyboard" {
+  tab = open_tab("/")
+  tab.press_in(test_tabs.role(:tab, "Medals"), "shift+tab")
+  for _ in 0..3 { tab.press("right") }
+  expect tab.has_text(css("#reading"), "June, Year 1: 15 repairs expected.")
+
+  tab.press("tab")
+  expect tab.has_text(css("#reading"), "As things stand")
+}
