@@ -1,4 +1,6 @@
+import json
 import test_tabs { css, open_tab, wait }
+import ./helpers
 
 with test_tabs
 
@@ -82,4 +84,32 @@ test "every tab fits a phone" {
 test "clicking about at random breaks nothing" {
   set_time_limit(2m)
   open_tab("/").run_random_steps(60)
+}
+
+test "whatever the pointer can find out in the two drawings, so can the keys" {
+  set_time_limit(2m)
+  var town = helpers.game_with([:order(:rush_leather(true)), :order(:charge(26))])
+  helpers.pass_days(edit town, 300)
+  tab = open_tab("/")
+  tab.store(:local, "lease", `{"town":` + json.encode(town) + "}")
+
+  // By now the chart has slid along to begin with July.
+  var readings = List<Text>()
+  for month in 3..39 {
+    tab.hover(css("#month-{month}"))
+    readings.append(tab.texts(css("#reading")))
+  }
+
+  tab.hover("Play")
+  tab.press_in(test_tabs.role(:tab, "Medals"), "shift+tab")
+  tab.press("home")
+  for reading in readings {
+    expect tab.texts(css("#reading")) == [reading]
+    tab.press("right")
+  }
+
+  // Each figure on the map opens a card, and so does each of these buttons.
+  tab.press("tab")
+  tab.press("end")
+  expect tab.count(css(".records tbody button")) == tab.count(css(".figure"))
 }
