@@ -8,7 +8,7 @@ text { fill: var(--faded-ink); font-size: 10.5px; text-anchor: middle; }
 .today { pointer-events: none; stroke: var(--ink); stroke-dasharray: 4 3; stroke-width: 1.5; }
 
 .reach { fill: transparent; }
-.pile:hover .reach { fill: #3a221814; }
+.pointed .reach { fill: #3a221814; }
 .repairs { fill: #f3e4c6; stroke: #c3a678; }
 .past .repairs { fill: #d9c29a; }
 .slab { fill: var(--sole); }
@@ -21,6 +21,9 @@ text { fill: var(--faded-ink); font-size: 10.5px; text-anchor: middle; }
 .key { display: flex; flex-wrap: wrap; gap: 0 0.9rem; }
 .key i { background: var(--sole); border-radius: 1px 1px 5px 1px; display: inline-block; height: 0.4rem; margin-right: 0.3rem; width: 0.9rem; }
 .key .trade { background: #f3e4c6; border: 1px solid #c3a678; border-radius: 2px; height: 0.7rem; width: 0.7rem; }
+
+svg:focus-visible { outline-offset: -2px; }
+.forecast:not(:has(svg:focus-visible)) .hint { visibility: hidden; }
 
 #reading { font-size: 0.84rem; margin: 0.3rem 0 0; }
 strong { color: var(--loss); }

@@ -1,4 +1,5 @@
 // The forecast, drawn as a pile of soles on the month in which they'll wear through.
+import widgets/list_keys
 import ./books { Page }
 import ./calendar { Month }
 import ./forecast { Column, Due, Spell }
@@ -18,6 +19,20 @@ pub view ForecastChart() {
   live tallest = @columns.map(column => max(column.dues.size, column.repairs else 0)).max() else 0
   live scale = max(1, @tallest.ceil_div(10)) * 10
 
+  // The first arrow goes to this month.
+  fn step(move: list_keys.Move) {
+    months = @columns.map(column => column.month)
+    from = if @pointed is some(month) { months.find(month) } else { none }
+    to = if from is none and move is :next | :previous {
+      session.month
+    } else {
+      months[list_keys.item_after(move, from, months.size, :stop, _ => true) else return]
+    }
+
+    @pointed = to
+    Window.scroll_into_view("month-{to}")
+  }
+
   <section class="panel forecast" aria-label="Forecast">
     <header class="heading"><h2>"Forecast of wearing soles"</h2><Key/></header>
     <div class="scroller">
@@ -25,7 +40,14 @@ pub view ForecastChart() {
         viewBox="0 0 930 192"
         role="group"
         aria-label="Soles and repairs by month"
+        tabindex="0"
         on.mouseleave={@pointed = none}
+        on.blur={@pointed = none}
+        on.keydown={
+          if event.alt or event.meta { return }
+          step(list_keys.move_for(event.key, :row) else return)
+          event.prevent_default()
+        }
       >
         for spell in forecast.spells(@columns) {
           <Band spell={spell} x={x_of(spell.from - @first)}/>
@@ -36,6 +58,7 @@ pub view ForecastChart() {
             column={column}
             x={x_of(i)}
             unit={F64(floor - top) / F64(@scale)}
+            is_pointed={column.month == @pointed}
             on.point={@pointed = column.month}
           />
         }
@@ -54,6 +77,7 @@ pub view ForecastChart() {
         <Prospects/>
       }
     </p>
+    <p class="hint">"Press ← or → to read each month."</p>
   </section>
 }
 
@@ -87,12 +111,13 @@ view Band(spell: Spell, x: Int) {
   </g>
 }
 
-view Pile(column: Column, x: Int, unit: F64, on.point) {
+view Pile(column: Column, x: Int, unit: F64, is_pointed: Bool, on.point) {
   live height = F64(column.repairs else 0) * unit
 
   <g
     id="month-{column.month}"
     class="pile"
+    class.pointed={is_pointed}
     class.past={column.month < session.month}
     transform="translate({x} {floor})"
     role="img"
