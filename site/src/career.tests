@@ -61,3 +61,17 @@ test "heirlooms for all win the medals for being too good" {
 
 expect rank_of(-200) == :down_at_heel
 expect rank_of(19_999) == :well_heeled and rank_of(20_000) == :legend
+
+test "a month with the door shut and 35 on your soles isn't too good by half" {
+  var town = game_with([:order(:rush_leather(true))])
+  pass_days(edit town, 45)
+  town.play(:order(:take_jobs(false)))
+  pass_days(edit town, 45)
+  expect (town.shod_count(), town.shop.books.current.repairs) == (35, 0)
+
+  // July is busy, and takes it past 40.
+  town.play(:order(:take_jobs(true)))
+  pass_days(edit town, 25)
+  expect town.shod_count() == 43
+  expect not Medal.too_good.is_earned(town)
+}
