@@ -1,5 +1,5 @@
 import ./game { Move }
-import ./helpers { fitting, game_with, pass_days }
+import ./helpers { Plan, adopt, fitting, game_with, pass_days }
 
 // Plays a whole lease. A move that can't be afforded yet is tried again each day.
 fn play_out(opening: [Move], later: [Move]) -> Game {
@@ -74,4 +74,51 @@ test "a month with the door shut and 35 on your soles isn't too good by half" {
   pass_days(edit town, 25)
   expect town.shod_count() == 43
   expect not Medal.too_good.is_earned(town)
+}
+
+type Stretch = Int where 0 <= it <= 90
+
+test "each medal is won on the day that its task is done" (
+  plan: Plan,
+  open: Stretch,
+  shut: Stretch,
+) {
+  set_time_limit(2m)
+  var town = game_with([:order(:rush_leather(true))])
+  var has_mended = false, is_idle_month = false
+  var won = Set<Medal>(), done = Set<Medal>()
+  while town.day < 330 and town.fate == :trading {
+    if town.day == 0 or town.day == open + 30 + shut { adopt(edit town, plan) }
+    if town.day == open {
+      town.play(:order(:take_jobs(false)))
+      town.play(:order(:offer_promise(false)))
+    }
+
+    town.pass_day()
+    shod = town.walkers.filter(walker => walker.sole.make is :yours(_))
+    mended = shod.any(walker => walker.sole.walked == 0)
+    if mended { has_mended = true }
+    if calendar.day_of_month(town.day) == 1 { is_idle_month = true }
+    if mended or shod.size < 40 { is_idle_month = false }
+
+    for medal in Medal.all {
+      is_done = match medal {
+        :first_pair => has_mended
+        :popular => shod.size >= 60
+        :umbrellas => town.walkers.filter_map(walker => walker.promise).size >= 50
+        :workshop => town.shop.tools.size == 5
+        :too_good => is_idle_month and calendar.month_of(town.day + 1) > town.month()
+        :overdue => shod.any(
+          walker => walker.person.trade == "librarian" and walker.sole.make == :yours(:heirloom)
+        )
+        :rich => town.shop.books.cash >= 10_000
+        :everyone => shod.size == 80
+      }
+
+      if is_done { done.add(medal) }
+      if medal.is_earned(town) { won.add(medal) }
+    }
+
+    expect won == done
+  }
 }
