@@ -22,7 +22,9 @@ pub fn Medal.is_earned(self, town: Game) -> Bool {
     :popular => town.shod_count() >= 60
     :umbrellas => town.promise_count() >= 50
     :workshop => Tool.all.all(tool => town.shop.tools.has(tool))
-    :too_good => town.shod_count() >= 40 and town.shop.books.past.last()?.repairs == 0
+    :too_good => calendar.day_of_month(town.day + 1) == 1
+      and town.shop.books.current.repairs == 0
+      and town.shod_count() >= 40
     :overdue => town.walker(:agnes).sole.make == :yours(:heirloom)
     :rich => town.shop.books.cash >= 10_000
     :everyone => town.shod_count() == town.walkers.size

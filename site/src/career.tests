@@ -54,7 +54,7 @@ test "heirlooms for all win the medals for being too good" {
       :order(:ask_fee(:light, 15)),
     ] + fitting(:promise, :heirloom)
   )
-  pass_days(edit town, 310)
+  pass_days(edit town, 305)  // This is the last day of an idle January.
   expect Medal.all.filter(medal => medal.is_earned(town))
     == [:first_pair, :popular, :umbrellas, :too_good, :overdue]
 }
