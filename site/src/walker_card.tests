@@ -68,3 +68,28 @@ test "a card tells of a wait" {
   tab.click(css("#walker-mabel"))
   expect tab.has_text(css("blockquote"), "for yours. As I recall, you kept me 2 days.”")
 }
+
+test "a card picks the cobbler that its walker then does, around an unused promise" {
+  var town = game_with([
+    :order(:offer_promise(true)), :order(:take_jobs(false)), :order(:ask_fee(:light, 10)),
+  ])
+  pass_days(edit town, 732)
+  town.play(:order(:ask_fee(:light, 17)))
+  tab = open_tab("/")
+
+  // Kit's second year ends unused on day 732, and the sole gives out on day 841.
+  var shown = List<Text>(), done = List<Text>()
+  for eve in [732, 840] {
+    pass_days(edit town, eve - town.day)
+    tab.store(:local, "lease", `{"town":` + json.encode(town) + "}")
+    tab.click(css("#walker-kit"))
+    shown.append(tab.texts(css(".chosen span")))
+    town.pass_day()
+    for entry in town.diary {
+      if entry.person == :kit { done.push(words.deed_text(entry.deed)) }
+    }
+  }
+
+  expect done == ["let your promise lapse", "took your promise for $17"]
+  expect shown == ["Quick Nick", "You, by the year"]
+}
