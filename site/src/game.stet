@@ -5,7 +5,7 @@ import ./bench_laws {
   got_the_grade_due, grade_due, hours_worked, is_ready, leather_cut, supplied, was_not_overtaken,
 }
 import ./calendar { Day, Month }
-import ./choice { Choice, Count, Price, Quote }
+import ./choice { Choice, Count, Memory, Price, Quote }
 import ./folk { Gait, Person }
 import ./laws { had_a_fair_day, had_a_fair_morning, prices_on_show, was_at_most_mended }
 import ./market { Lot }
@@ -66,14 +66,21 @@ pub fn Game.quote_for(self, person: Person) -> Quote {
   @orders.quote(person.gait(), @nicks_price)
 }
 
+// What the page shows of someone's next choice all comes from these two.
+pub fn Game.memory_of(self, person: Person) -> Memory { @walker(person).memory }
+
+pub fn Game.leaning_of(self, person: Person) -> Choice {
+  choice.choose(@quote_for(person), @memory_of(person), person.temper)
+}
+
 // Whom each walker of a gait would choose today, with like choices together.
 pub fn Game.leanings(self, gait: Gait) -> List<Choice> {
   asked = @walkers.filter(walker => walker.person.gait() == gait)
-  asked.map(walker => walker.leaning(@quote_for(walker.person))).sorted_by(leaning => Int(leaning))
+  asked.map(walker => @leaning_of(walker.person)).sorted_by(leaning => Int(leaning))
 }
 
 pub fn Game.votes_for(self, option: Choice) -> Size {
-  @walkers.count(walker => walker.leaning(@quote_for(walker.person)) == option)
+  @walkers.count(walker => @leaning_of(walker.person) == option)
 }
 
 pub type Move = order(Order) | buy_leather(Lot) | buy_tool(Tool) | pick_grade(Person, Grade)

@@ -1,5 +1,5 @@
 import ./books { Page }
-import ./helpers { fitting, game_with, pass_days }
+import ./helpers { Plan, adopt, fitting, game_with, pass_days }
 
 test "the mail carrier is the first customer, and the bench serves people in turn" {
   var game = Game()
@@ -132,4 +132,36 @@ test "through a whole lease, the diary and the ledger tell what happened, and Ni
 
   expect (game.fate, game.day) == (:retired, 3_649)
   expect game.shop.books.pages().map(page => page.rent) == List.filled(120, 60)
+}
+
+test "people choose as the page said last night, unless a price, a sole or a wait is news" (
+  plan: Plan,
+) {
+  set_time_limit(2m)
+  var game = game_with([:order(:rush_leather(true))])
+  adopt(edit game, plan)
+  while game.day < 1_200 and game.fate == :trading {
+    if game.shop.leather < 8 { game.play(:buy_leather(:side)) }
+    eve = copy game
+    game.pass_day()
+    if game.nicks_price != eve.nicks_price { continue }
+
+    for i, before in eve.walkers {
+      after = game.walkers[i]
+      if before.promise is some(held) {
+        if held.last_day() > eve.day { continue }
+        has_lapsed = game.diary.has(Entry { day: game.day, person: before.person, deed: :lapsed })
+        expect has_lapsed == (eve.leaning_of(before.person) != :promise)
+      } else if before.sole.days_left(before.person.pace) == 1
+          and after.memory == Memory { ..before.memory, idle_years: after.memory.idle_years } {
+        chosen: Choice = match after.ticket?.price {
+          none => :nicks
+          some(0) => :promise
+          else => :job
+        }
+
+        expect chosen == eve.leaning_of(before.person)
+      }
+    }
+  }
 }

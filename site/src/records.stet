@@ -105,7 +105,7 @@ fn resident(met: Walker) -> Resident {
     percent_left: met.sole.percent_left(),
     gives_out: forecast.wears_through(met, session.town.day),
     covered_through: met.promise?.last_day(),
-    leaning: met.leaning(session.town.quote_for(met.person)).label,
+    leaning: session.town.leaning_of(met.person).label,
   }
 }
 

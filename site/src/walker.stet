@@ -56,7 +56,7 @@ pub fn Walker.new(person: Person) -> Walker {
   Walker { person, sole, memory: Memory(person) }
 }
 
-pub fn Walker.leaning(self, quote: Quote) -> Choice { choose(quote, @memory, @person.temper) }
+fn Walker.leaning(self, quote: Quote) -> Choice { choose(quote, @memory, @person.temper) }
 
 pub spec fn Walker.is_covered_on(self, day: Day) -> Bool {
   @promise is some(promise) and day < promise.signed + 365

@@ -92,7 +92,8 @@ fn recollection(met: Walker) -> Text {
 view Reckoning(met: Walker) {
   live temper = met.person.temper
   live quote = session.town.quote_for(met.person)
-  live costs = Choice.all.map(option => choice.reckon(option, @quote, met.memory, @temper))
+  live memory = session.town.memory_of(met.person)
+  live costs = Choice.all.map(option => choice.reckon(option, @quote, @memory, @temper))
   live dearest = @costs.map(cost => cost else 1).max() else 1
 
   <div class="reckoning">
@@ -101,7 +102,7 @@ view Reckoning(met: Walker) {
       "{@temper.label}: looks that far ahead, and counts a day's wait as {dollars(@temper.wet_day_cost)}."
     </p>
     for option in Choice.all {
-      <div class="option" class.chosen={met.leaning(@quote) == option}>
+      <div class="option" class.chosen={session.town.leaning_of(met.person) == option}>
         <span>{option.label}</span>
         if @costs[Int(option)] is some(cost) {
           <i style.width="{cost * 100 / @dearest}%"></i>
