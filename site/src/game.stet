@@ -67,13 +67,15 @@ pub fn Game.quote_for(self, person: Person) -> Quote {
 }
 
 // What the page shows of someone's next choice all comes from these two.
-pub fn Game.memory_of(self, person: Person) -> Memory { @walker(person).memory }
+pub fn Game.memory_of(self, person: Person) -> Memory {
+  @walker(person).memory_at_next_choice(@day)
+}
 
 pub fn Game.leaning_of(self, person: Person) -> Choice {
   choice.choose(@quote_for(person), @memory_of(person), person.temper)
 }
 
-// Whom each walker of a gait would choose today, with like choices together.
+// Whom each walker of a gait would choose next, with like choices together.
 pub fn Game.leanings(self, gait: Gait) -> List<Choice> {
   asked = @walkers.filter(walker => walker.person.gait() == gait)
   asked.map(walker => @leaning_of(walker.person)).sorted_by(leaning => Int(leaning))

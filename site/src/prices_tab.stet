@@ -63,7 +63,7 @@ view PriceSlider(label: Str, price: Tag, is_offered: Bool, on.pick: Tag) {
 }
 
 view Poll() {
-  <h3>"Whom they'd choose today"</h3>
+  <h3>"Whom they'd choose next"</h3>
   <div class="poll">
     for gait in Gait.all {
       <span>{gait.label}</span>

@@ -58,6 +58,16 @@ pub fn Walker.new(person: Person) -> Walker {
 
 fn Walker.leaning(self, quote: Quote) -> Choice { choose(quote, @memory, @person.temper) }
 
+// They next choose when their promise ends, or else at a hole. By then a hole will have made them
+// forget their idle years, or an unused promise will have added one.
+pub fn Walker.memory_at_next_choice(self, today: Day) -> Memory {
+  if @promise is some(promise) and today + @sole.days_left(@person.pace) > promise.last_day() {
+    Memory { ..@memory, idle_years: @memory.idle_years + (if promise.was_used { 0 } else { 1 }) }
+  } else {
+    Memory { ..@memory, idle_years: 0 }
+  }
+}
+
 pub spec fn Walker.is_covered_on(self, day: Day) -> Bool {
   @promise is some(promise) and day < promise.signed + 365
 }
