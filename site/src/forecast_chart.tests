@@ -1,3 +1,4 @@
+import json
 import test_tabs { css, open_tab }
 import ./helpers
 
@@ -147,4 +148,19 @@ test "a month's figures can be read from the keyboard" {
 
   tab.press("tab")
   expect tab.has_text(css("#reading"), "As things stand")
+}
+
+fn steady_town(day: Int) -> game.Game {
+  var town = helpers.game_with([:order(:rush_leather(true)), :order(:charge(24))])
+  helpers.pass_days(edit town, 250)
+  town.play(:order(:charge(36)))
+  helpers.pass_days(edit town, day - 250)
+  town
+}
+
+test "the lease's last month isn't called a year" {
+  tab = open_tab("/")
+  tab.store(:local, "lease", `{"town":` + json.encode(steady_town(3_260)) + "}")
+  expect tab.texts(css("#date")) == ["7 March, Year 9"]
+  expect tab.has_text(css("#reading"), ", and the 1 month left after that $")
 }
