@@ -164,3 +164,34 @@ test "the lease's last month isn't called a year" {
   expect tab.texts(css("#date")) == ["7 March, Year 9"]
   expect tab.has_text(css("#reading"), ", and the 1 month left after that $")
 }
+
+test "each total under the chart is for just the months that it names" {
+  set_time_limit(2m)
+  pages = steady_town(3_649).shop.books.pages()
+  expect pages.size == 120
+
+  tab = open_tab("/")
+  var town = steady_town(250)
+  for month in 95..120 {
+    helpers.pass_days(edit town, calendar.first_day(month) + 9 - town.day)
+    tab.store(:local, "lease", `{"town":` + json.encode(town) + "}")
+    var from = month
+    for i, total in tab.texts(css("#reading b")) {
+      clause = tab.texts(css("#reading"))[0].split_text(", and ").list()[i]
+      months = if clause.contains("the rest of the lease") {
+        120 - from
+      } else if clause.contains("the year after") {
+        12
+      } else {
+        clause.words().list().filter_map(word => word.to_int())[0]
+      }
+
+      expect from + months <= 120
+      repairs = pages[from..from + months].sum(page => page.repairs)
+      expect total == "{dollars(repairs * 36)} for {repairs} repairs"
+      from += months
+    }
+
+    expect from == min(month + 24, 120)
+  }
+}
