@@ -8,7 +8,7 @@ import ./walker { Walker }
 
 pub const months_shown = 36
 const months_behind = 6
-const lease_months = game.lease_years * 12
+pub const lease_months = game.lease_years * 12
 
 pub const boom_repairs = 12
 pub const drought_repairs = 2

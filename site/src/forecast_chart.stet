@@ -3,7 +3,6 @@ import widgets/list_keys
 import ./books { Page }
 import ./calendar { Month }
 import ./forecast { Column, Due, Spell }
-import ./game
 import ./session
 import ./words { dollars, make_class }
 
@@ -157,14 +156,20 @@ fn column_text(column: Column, now: Month) -> Text {
 }
 
 view Prospects() {
+  live months_after = forecast.lease_months - session.month - 12
+
   "As things stand, "
-  if session.town.year() == game.lease_years {
+  if @months_after <= 0 {
     "the rest of the lease, with this month, brings "
     <Trade page={session.outlook.year_from(session.month)}/>
   } else {
     "these 12 months bring "
     <Trade page={session.outlook.year_from(session.month)}/>
-    ", and the year after "
+    if @months_after < 12 {
+      ", and the {@months_after.with_noun("month", "months")} left after that "
+    } else {
+      ", and the year after "
+    }
     <Trade page={session.outlook.year_from(session.month + 12)}/>
   }
   "."

@@ -1,5 +1,6 @@
 import json
 import test_tabs { css, open_tab }
+import ./game
 import ./helpers
 
 with test_tabs
