@@ -113,3 +113,14 @@ test "whatever the pointer can find out in the two drawings, so can the keys" {
   tab.press("end")
   expect tab.count(css(".records tbody button")) == tab.count(css(".figure"))
 }
+
+test "a payment floats up in a new lease, though the saved one had it too" {
+  tab = open_tab("/")
+  for _ in 0..3 { tab.click("Next customer") }
+  tab.reload()
+  expect tab.count(css(".payment")) == 0
+
+  for target in ["How to play", "Start over", "Give it up"] { tab.click(target) }
+  for _ in 0..3 { tab.click("Next customer") }
+  expect tab.texts(css(".payment")) == ["+$18"]
+}
