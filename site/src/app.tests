@@ -124,3 +124,24 @@ test "a payment floats up in a new lease, though the saved one had it too" {
   for _ in 0..3 { tab.click("Next customer") }
   expect tab.texts(css(".payment")) == ["+$18"]
 }
+
+test "however a tab came by its town, just the payments since then float up" {
+  tab = open_tab("/")
+  for _ in 0..2 {
+    match each("reload", "start over", "another tab") {
+      "reload" => tab.reload()
+      "start over" => for target in ["How to play", "Start over", "Give it up"] {
+        tab.click(target)
+      }
+      else => {
+        var town = helpers.game_with([])
+        helpers.pass_days(edit town, 4)
+        tab.store(:local, "lease", `{"town":` + json.encode(town) + "}")
+      }
+    }
+
+    before = tab.count(css(".figure.make-stitched"))
+    for _ in 0..3 { tab.click("Next customer") }
+    expect 0 < tab.count(css(".payment")) == tab.count(css(".figure.make-stitched")) - before
+  }
+}
