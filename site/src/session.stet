@@ -34,6 +34,9 @@ pub var overlay: Overlay? = none
 // How long the walkers have been on the move, in seconds at a stroll. Only the map uses it.
 pub var stride = 0.0
 
+// What had already happened when this tab took up the lease.
+pub var loaded_diary = @saved.value.town.diary
+
 // The town that the outlook is worked out from. That plays out years, so this only moves on after a
 // move, a new month or a day that the outlook may not have foreseen.
 var settled = @saved.value.town
@@ -60,7 +63,7 @@ fn save() {
 // There's one lease, and it's played in whichever tab saved last.
 fn follow_other_tab() {
   latest = @saved.value
-  (@town, @settled) = (latest.town, latest.town)
+  (@town, @settled, @loaded_diary) = (latest.town, latest.town, latest.town.diary)
   (@medals, @best_fortune) = (latest.medals, latest.best_fortune)
   (@is_running, @overlay) = (false, none)
 }
@@ -76,6 +79,7 @@ task save_on_leaving {
 
 pub fn start_over() {
   @town = Game()
+  @loaded_diary = []
   @medals = []
   @overlay = none
   @is_running = false

@@ -71,9 +71,9 @@ view Figure(person: Person, place: Size?, line_length: Size) {
 
 // Each one floats up and fades as it first appears, unless it came with a saved game.
 view Payments() {
-  var loaded = session.town.diary
-  live paid =
-    session.town.diary.filter(entry => entry.deed.payment() > 0 and not @loaded.has(entry))
+  live paid = session.town.diary.filter(
+    entry => entry.deed.payment() > 0 and not session.loaded_diary.has(entry)
+  )
 
   for entry in @paid key (entry.day, entry.person) {
     <text class="payment" x={276 + Int(entry.person) * 29 % 80} y="170">
