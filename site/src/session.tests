@@ -98,3 +98,11 @@ test "whatever the shelf holds, the running forecast is the one that a reload wo
   tab.reload()
   expect tab.texts(css("#date, #reading, .spell")) == shown
 }
+
+// A test can't kill its browser, so this only looks where the lease is kept.
+test "the lease is saved in the area that outlasts a crash" {
+  tab = open_tab("/")
+  tab.click("Next customer")
+  text = tab.stored(:unsent, "lease") else ""
+  expect json.try_decode<Save>(text)?.town.day == 2
+}
