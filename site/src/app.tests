@@ -91,7 +91,7 @@ test "whatever the pointer can find out in the two drawings, so can the keys" {
   var town = helpers.game_with([:order(:rush_leather(true)), :order(:charge(26))])
   helpers.pass_days(edit town, 300)
   tab = open_tab("/")
-  tab.store(:local, "lease", `{"town":` + json.encode(town) + "}")
+  tab.store(:unsent, "lease", `{"town":` + json.encode(town) + "}")
 
   // By now the chart has slid along to begin with July.
   var readings = List<Text>()
@@ -136,7 +136,7 @@ test "however a tab came by its town, just the payments since then float up" {
       else => {
         var town = helpers.game_with([])
         helpers.pass_days(edit town, 4)
-        tab.store(:local, "lease", `{"town":` + json.encode(town) + "}")
+        tab.store(:unsent, "lease", `{"town":` + json.encode(town) + "}")
       }
     }
 

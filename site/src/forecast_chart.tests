@@ -161,7 +161,7 @@ fn steady_town(day: Int) -> game.Game {
 
 test "the lease's last month isn't called a year" {
   tab = open_tab("/")
-  tab.store(:local, "lease", `{"town":` + json.encode(steady_town(3_260)) + "}")
+  tab.store(:unsent, "lease", `{"town":` + json.encode(steady_town(3_260)) + "}")
   expect tab.texts(css("#date")) == ["7 March, Year 9"]
   expect tab.has_text(css("#reading"), ", and the 1 month left after that $")
 }
@@ -175,7 +175,7 @@ test "each total under the chart is for just the months that it names" {
   var town = steady_town(250)
   for month in 95..120 {
     helpers.pass_days(edit town, calendar.first_day(month) + 9 - town.day)
-    tab.store(:local, "lease", `{"town":` + json.encode(town) + "}")
+    tab.store(:unsent, "lease", `{"town":` + json.encode(town) + "}")
     var from = month
     for i, total in tab.texts(css("#reading b")) {
       clause = tab.texts(css("#reading"))[0].split_text(", and ").list()[i]

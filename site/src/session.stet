@@ -22,7 +22,12 @@ pub type Overlay = card(Person) | ending | help
 
 data Save is Json { town: Game, medals: List<Medal> = [], best_fortune: Int? = none }
 
-live saved = storage.slot("lease", Save { town: Game() }, on.outside_change: follow_other_tab())
+// Earlier versions saved in the plain area, where a killed browser can lose a minute of play. Such
+// a lease is only read, and stands in until this version's first save.
+live earlier = storage.slot("lease", Save { town: Game() })
+
+live saved =
+  storage.slot("lease", @earlier.value, area: :unsent, on.outside_change: follow_other_tab())
 
 pub var town = @saved.value.town
 pub var medals = @saved.value.medals

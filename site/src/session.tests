@@ -32,7 +32,7 @@ test "a second tab takes the lease over, and the first stops and follows it" {
 test "a save that's damaged, or whose books don't balance, gives a new lease" {
   cooked = json.encode(Save { town: Game() }).replace(`"cash":300`, `"cash":9000`)
   tab = open_tab("/")
-  tab.store(:local, "lease", each("not a lease", cooked))
+  tab.store(:unsent, "lease", each("not a lease", cooked))
   tab.reload()
   expect cooked.contains("9000")
   expect tab.texts(css("#till")) == ["$300"]
@@ -42,7 +42,7 @@ test "a save that has someone twice gives a new lease" {
   sound = json.encode(Save { town: game_with([:buy_tool(:lamp)]) })
   tab = open_tab("/")
   for (save, till) in [(sound, "$240"), (sound.replace(`"agnes"`, `"mabel"`), "$300")] {
-    tab.store(:local, "lease", save)
+    tab.store(:unsent, "lease", save)
     tab.reload()
     expect tab.texts(css("#till")) == [till]
   }
@@ -62,7 +62,7 @@ test "a finished lease is ranked, and its fortune outlasts the next one" {
   ])
   pass_days(edit late, 3648)
   tab = open_tab("/")
-  tab.store(:local, "lease", json.encode(Save { town: late }))
+  tab.store(:unsent, "lease", json.encode(Save { town: late }))
   tab.click("Next customer")
 
   late.pass_day()
@@ -86,9 +86,8 @@ test "whatever the shelf holds, the running forecast is the one that a reload wo
   var start = game_with([:order(:rush_leather(each(false, true)))])
   adopt(edit start, Plan { ..mixed_plan, offer: each(Offer.jobs, Offer.promises, Offer.both) })
   pass_days(edit start, each(0, 31, 64, 200))
-  tab = test_tabs.open_blank_tab()
-  tab.store(:local, "lease", json.encode(Save { town: start }))
-  tab.visit("/")
+  tab = open_tab("/")
+  tab.store(:unsent, "lease", json.encode(Save { town: start }))
   tab.set_frame_rate(4)
   tab.click("Sprint")
   tab.click("Play")
@@ -105,4 +104,20 @@ test "the lease is saved in the area that outlasts a crash" {
   tab.click("Next customer")
   text = tab.stored(:unsent, "lease") else ""
   expect json.try_decode<Save>(text)?.town.day == 2
+}
+
+test "a lease that an earlier version saved goes on, and doesn't come back once it's given up" {
+  before = Save { town: game_with([:buy_tool(:lamp)]), medals: [:rich], best_fortune: 5_000 }
+  tab = test_tabs.open_blank_tab()
+  tab.store(:local, "lease", json.encode(before))
+  tab.visit("/")
+  tab.click("Next customer")
+  tab.reload()
+  expect tab.texts(css("#date, #till, .won b"))
+    == ["3 April, Year 1", "$240", "Money in your boots"]
+
+  for target in ["How to play", "Start over", "Give it up"] { tab.click(target) }
+  tab.reload()
+  expect tab.texts(css("#date, #till, .won b")) == ["1 April, Year 1", "$300"]
+  expect json.try_decode<Save>(tab.stored(:unsent, "lease") else "")?.best_fortune == 5_000
 }

@@ -45,7 +45,7 @@ test "a card tells of a sole of yours, and a promise that went unused" {
   ])
   pass_days(edit town, 368)
   tab = open_tab("/")
-  tab.store(:local, "lease", `{"town":` + json.encode(town) + "}")
+  tab.store(:unsent, "lease", `{"town":` + json.encode(town) + "}")
   tab.click(css("#walker-emil"))
 
   // His stitched soles were fitted on 7 April, and last 435 days at 4,600 steps a day.
@@ -57,7 +57,7 @@ test "a card tells of a sole of yours, and a promise that went unused" {
 
   // Kit's last 834 days, so the second year's promise buys nothing.
   pass_days(edit town, 365)
-  tab.store(:local, "lease", `{"town":` + json.encode(town) + "}")
+  tab.store(:unsent, "lease", `{"town":` + json.encode(town) + "}")
   tab.click(css("#walker-kit"))
   expect tab.has_text(css("blockquote"), "I've paid for 1 year without needing you.”")
 }
@@ -81,7 +81,7 @@ test "a card picks the cobbler that its walker then does, around an unused promi
   var shown = List<Text>(), done = List<Text>()
   for eve in [732, 840] {
     pass_days(edit town, eve - town.day)
-    tab.store(:local, "lease", `{"town":` + json.encode(town) + "}")
+    tab.store(:unsent, "lease", `{"town":` + json.encode(town) + "}")
     tab.click(css("#walker-kit"))
     shown.append(tab.texts(css(".chosen span")))
     town.pass_day()
