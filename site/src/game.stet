@@ -129,11 +129,34 @@ pub fn Game.play(edit self, move: Move) {
     }
   }
 
-  // You get what you pay for, and pay for what you get.
-  claim @shop == old @shop or match move {
-    :buy_leather(lot) => @shop.bought(old @shop, lot.pieces, [], lot.price(@month()))
-    :buy_tool(tool) => @shop.bought(old @shop, 0, [tool], tool.price)
-    else => false
+  // Each price and switch is as you last set it.
+  spec given = if old @fate == :trading and move is :order(order) { some(order) } else { none }
+  claim @orders.job_price
+    == (if given is some(:charge(price)) { price } else { old @orders.job_price })
+  claim @orders.takes_jobs
+    == (if given is some(:take_jobs(is_on)) { is_on } else { old @orders.takes_jobs })
+  claim @orders.offers_promise
+    == (if given is some(:offer_promise(is_on)) { is_on } else { old @orders.offers_promise })
+  claim @orders.rushes_leather
+    == (if given is some(:rush_leather(is_on)) { is_on } else { old @orders.rushes_leather })
+  claim every gait: Gait {
+    fee = @orders.terms[Int(gait)].fee
+    if given is some(:ask_fee(its_gait, asked)) and its_gait == gait {
+      fee == asked
+    } else {
+      fee == (old @orders).terms[Int(gait)].fee
+    }
+  }
+
+  // You get what you ask for if the till covers it, and pay for what you get.
+  spec till = old @shop.books.cash
+  claim match move {
+    _ if @fate != :trading => @shop == old @shop
+    :buy_leather(lot) if lot.price(@month()) <= till =>
+      @shop.bought(old @shop, lot.pieces, [], lot.price(@month()))
+    :buy_tool(tool) if tool.price <= till and not old @shop.tools.has(tool) =>
+      @shop.bought(old @shop, 0, [tool], tool.price)
+    else => @shop == old @shop
   }
 
   if @fate != :trading { return }
@@ -194,6 +217,13 @@ pub fn Game.pass_day(edit self) {
   // Nothing else leaves the till but the rent, on a month's last day.
   claim if old @fate == :trading {
     @cut_leather_once(old self, if calendar.day_of_month(@day + 1) == 1 { 60 } else { 0 })
+  }
+
+  // The shop shuts only on a rent day, for a debt of over $300 or because ten years are up.
+  claim if old @fate == :trading {
+    is_rent_day = calendar.day_of_month(@day + 1) == 1
+    (@fate == :evicted) == (is_rent_day and @shop.books.cash < -300)
+      and (@fate == :retired) == (is_rent_day and @shop.books.cash >= -300 and @day >= 3_649)
   }
 
   if @fate != :trading { return }

@@ -91,7 +91,7 @@ pub spec fn prices_on_show(orders: Orders, nicks_price: Price, person: Person) -
   Quote {
     nicks: nicks_price,
     job: if orders.takes_jobs { orders.job_price } else { none },
-    promise: if orders.offers_promise { orders.fee(gait) } else { none },
+    promise: if orders.offers_promise { orders.terms[Int(gait)].fee } else { none },
   }
 }
 
