@@ -196,3 +196,42 @@ test "each total under the chart is for just the months that it names" {
     expect from == min(month + 24, 120)
   }
 }
+
+test "someone who only rushes leather is warned at once of the day that they're evicted" {
+  set_time_limit(2m)
+  warning = "If you change nothing and buy no more leather, you'll be evicted on 31 May, Year 2."
+  tab = open_tab("/")
+  tab.click("Supplies")
+  tab.click("Rush leather when I run out")
+  expect tab.texts(css("#reading strong")) == [warning]
+
+  tab.set_frame_rate(4)
+  tab.click("Sprint")
+  tab.click("Play")
+  always(
+    () => tab.texts(css("#reading strong")) == [warning] or tab.is_visible("Given the boot"),
+    () => test_tabs.wait(12s),
+  )
+  expect tab.texts(css("#date, dialog h2")) == ["31 May, Year 2", "Given the boot"]
+}
+
+test "someone who only sells promises is warned at once of the day that they're evicted" {
+  set_time_limit(2m)
+  tab = open_tab("/")
+  for target in ["Prices", "Charge by the job", "Promise a year of dry feet", "Soles"] {
+    tab.click(target)
+  }
+
+  tab.click("Under promise")
+  tab.click("Nailed for light walkers, 8 months")
+  tab.click("Nailed for middling walkers, 4 months")
+  tab.click("Nailed for heavy walkers, 2 months")
+  expect tab.texts(css("#reading strong"))
+    == ["If you change nothing and buy no more leather, you'll be evicted on 28 February, Year 3."]
+
+  tab.set_frame_rate(4)
+  tab.click("Sprint")
+  tab.click("Play")
+  test_tabs.wait(28s)
+  expect tab.texts(css("#date, dialog h2")) == ["28 February, Year 3", "Given the boot"]
+}
