@@ -122,6 +122,35 @@ test "the books and any eviction come true for a cobbler who buys by the bundle"
   expect outlook.eviction == if town.fate == :evicted { some(town.day) } else { none }
 }
 
+fn expect_the_outlook_to_come_true_untouched(take town: Game) {
+  outlook = look_ahead(town)
+  last_month = columns(town, outlook)[35].month
+  pass_days(edit town, calendar.first_day(last_month + 1) - 1 - town.day)
+  expect outlook.eviction == if town.fate == :evicted { some(town.day) } else { none }
+  expect outlook.pages == town.shop.books.pages()
+}
+
+test "with rushing ticked or jobs off, the books and any eviction come true if you touch nothing" (
+  plan: Plan,
+  rushes: Bool,
+  year: Year,
+  day: DayOfYear,
+  lead: u8,
+) {
+  set_time_limit(2m)
+  var town = town_on((year - 1) * 365 + day, plan, lead)
+  town.play(:order(:rush_leather(rushes or plan.offer != :promises)))
+  expect_the_outlook_to_come_true_untouched(town)
+}
+
+test "with jobs off, the outlook doesn't rush leather for the paying pairs that are left" {
+  var town = game_with([:order(:offer_promise(each(false, true))), :order(:charge(8))])
+  pass_days(edit town, 40)
+  town.play(:order(:take_jobs(false)))
+  expect town.is_stalled()
+  expect_the_outlook_to_come_true_untouched(town)
+}
+
 test "the outlook sees an eviction coming, and has no months after it" {
   town = game_with([:order(:take_jobs(false))])
   outlook = look_ahead(town)
