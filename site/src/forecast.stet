@@ -48,25 +48,42 @@ fn first_month(town: Game) -> Month {
 }
 
 // The books as they'll stand at the end of the chart, or at the eviction if that comes first.
-pub data Outlook { pages: List<Page>, eviction: Day? }
+pub data Outlook { pages: List<Page>, eviction: Day?, assumes_bundles: Bool }
+
+// With rushing ticked or jobs off, the shop can run on a bare shelf. Otherwise its work would stop.
+fn needs_bundles(town: Game) -> Bool { town.orders.takes_jobs and not town.orders.rushes_leather }
+
+fn is_shelf_short(town: Game) -> Bool { town.shop.leather < Grade.heirloom.leather }
 
 // The outlook buys leather here. You may not, and then the days go otherwise than it foresaw.
-pub fn would_restock(town: Game) -> Bool { town.shop.leather < Grade.heirloom.leather }
+pub fn would_restock(town: Game) -> Bool { needs_bundles(town) and is_shelf_short(town) }
 
 // The town has no luck in it, so playing on in a copy tells exactly what will happen if you change
-// nothing, and buy leather by the bundle as you need it.
+// nothing. Only a shop that needs bundles is taken to buy them.
 pub fn look_ahead(take town: Game) -> Outlook {
   end = calendar.first_day(first_month(town) + months_shown) - 1
-  town.play(:order(:rush_leather(true)))
+  assumes_bundles = needs_bundles(town)
+  if assumes_bundles { town.play(:order(:rush_leather(true))) }
   while town.day < end and town.fate == :trading {
-    if would_restock(town) { town.play(:buy_leather(:bundle)) }
+    if assumes_bundles and is_shelf_short(town) { town.play(:buy_leather(:bundle)) }
     town.pass_day()
   }
 
   Outlook {
     pages: town.shop.books.pages(),
     eviction: if town.fate == :evicted { town.day } else { none },
+    assumes_bundles,
   }
+}
+
+pub fn Outlook.warning(self) -> Text? {
+  premise = if @assumes_bundles {
+    "Even if you keep leather in stock by the bundle"
+  } else {
+    "If you change nothing and buy no more leather"
+  }
+
+  "{premise}, you'll be evicted on {calendar.date_text(try @eviction)}."
 }
 
 // The twelve months that begin with `from`, added up.

@@ -60,10 +60,13 @@ fn expect_the_chart_to_come_true(take town: Game) {
 
   var is_watched = town.walkers.map(walker => walker.ticket is none)
   var holes = List<Due>()
-  town.play(:order(:rush_leather(true)))
+
+  // With jobs off, the forecast is for someone who gets no more leather.
+  reorder_below = if town.orders.takes_jobs { 20 } else { 0 }
+  town.play(:order(:rush_leather(town.orders.takes_jobs)))
   while calendar.month_of(town.day + 1) <= chart[35].month and town.fate == :trading {
     makes = town.walkers.map(walker => walker.sole.make)
-    trade_until(edit town, town.day + 1, :side, 20)
+    trade_until(edit town, town.day + 1, :side, reorder_below)
     for i, walker in town.walkers {
       if is_watched[i] and (walker.ticket is not none or walker.sole.walked == 0) {
         holes.push(Due { person: walker.person, make: makes[i], day: town.day })
@@ -114,6 +117,7 @@ test "the books and any eviction come true for a cobbler who buys by the bundle"
 ) {
   set_time_limit(2m)
   var town = town_on((year - 1) * 365 + day, plan, 0)
+  town.play(:order(:take_jobs(true)))
   outlook = look_ahead(town)
   last_month = columns(town, outlook)[35].month
   town.play(:order(:rush_leather(true)))

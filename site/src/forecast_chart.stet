@@ -173,9 +173,7 @@ view Prospects() {
     <Trade page={session.outlook.year_from(session.month + 12)}/>
   }
   "."
-  if session.outlook.eviction is some(day) {
-    <strong>" Buying leather by the bundle, you'd be evicted on {calendar.date_text(day)}."</strong>
-  }
+  if session.outlook.warning() is some(warning) { <strong>" {warning}"</strong> }
 }
 
 view Trade(page: Page) {

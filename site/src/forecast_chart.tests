@@ -25,7 +25,9 @@ test "the forecast answers a change of price at once" {
   tab.type("A repair", "150")
   expect tab.texts(css(".spell")) == ["Drought, 11 months"]
   expect tab.texts(css("#reading b")) == ["$0 for 0 repairs", "$0 for 0 repairs"]
-  expect tab.has_text(css("#reading"), "you'd be evicted on 28 February, Year 1.")
+  expect tab.texts(css("#reading strong")) == [
+    "Even if you keep leather in stock by the bundle, you'll be evicted on 28 February, Year 1.",
+  ]
 }
 
 test "the bars and the totals are those of the town when it's played on" {
@@ -137,7 +139,7 @@ test "an eviction is foreseen as soon as rushed leather has brought it on" {
   reading = tab.texts(css("#reading"))
 
   tab.reload()
-  expect tab.has_text(css("#reading"), "you'd be evicted")
+  expect tab.has_text(css("#reading"), "you'll be evicted")
   expect reading == tab.texts(css("#reading"))
 }
 
@@ -234,4 +236,13 @@ test "someone who only sells promises is warned at once of the day that they're 
   tab.click("Play")
   test_tabs.wait(28s)
   expect tab.texts(css("#date, dialog h2")) == ["28 February, Year 3", "Given the boot"]
+}
+
+test "unticking the rush brings back the forecast that assumes bundles" {
+  tab = open_tab("/")
+  tab.click("Supplies")
+  for _ in 0..2 { tab.click("Rush leather when I run out") }
+  expect tab.texts(css("#reading")) == [
+    "As things stand, these 12 months bring $2,196 for 122 repairs, and the year after $1,674 for 93 repairs.",
+  ]
 }
