@@ -1,14 +1,18 @@
 // What Old Crispin, who had the shop before you, thinks you most need to hear.
 import ./folk { Gait }
+import ./forecast { Outlook }
 import ./game { Game }
 import ./market
 import ./orders { Deal, Tag }
+
+const days_of_notice = 180
 
 pub table Advice | is_urgent: Bool | text: Str {
   welcome        | false           | "The shop's yours for ten years, at $60 a month. Good work wins this town over, but a sole that lasts keeps its owner away. Press Play, and watch the forecast."
   shut           | false           | "That's the shutters down. Every sole wears out in the end."
   no_leather     | true            | "You're short of leather, and paying customers won't wait for ever."
   in_debt        | true            | "The till is overdrawn. Owe more than $300 once the month's rent is paid, and you're out."
+  eviction       | true            | "Look to your prices, your soles and what you pay for leather."
   bare_shelf     | false           | "The shelf is all but bare, and rushed leather costs double. Stock up under Supplies."
   backlog        | false           | "There's over a week's work on that bench, and people remember a wait. A lamp, a treadle or quicker soles would clear it."
   below_cost     | false           | "Some of your soles have more leather in them than your price pays for. Charge more, or fit less."
@@ -17,11 +21,22 @@ pub table Advice | is_urgent: Bool | text: Str {
   try_promise    | false           | "Quiet, isn't it? By the job, a sole that lasts costs you trade. Under a yearly promise, it saves you work."
 }
 
-pub fn for_town(town: Game) -> Advice? {
+// He opens a warning of eviction with the forecast's own words, which give the date.
+pub fn Advice.speech(self, outlook: Outlook) -> Text {
+  if self == :eviction and outlook.warning() is some(warning) { "{warning} {@text}" } else { @text }
+}
+
+pub fn for_town(town: Game, outlook: Outlook) -> Advice? {
+  // He warns of an eviction that's near, unless the bench is stalled or the till is overdrawn.
+  spec is_near = outlook.eviction is some(day) and day <= town.day + 180
+  claim (result == :eviction)
+    == (is_near and town.fate == :trading and not town.is_stalled() and town.shop.books.cash >= 0)
+
   if town.fate != :trading { return :shut }
-  if town.day == 0 { return :welcome }
   if town.is_stalled() { return :no_leather }
   if town.shop.books.cash < 0 { return :in_debt }
+  if outlook.eviction is some(day) and day - town.day <= days_of_notice { return :eviction }
+  if town.day == 0 { return :welcome }
   if town.shop.leather < 3 { return :bare_shelf }
   if town.hours_of_work() > 7 * town.shop.hours_a_day() { return :backlog }
   if is_below_cost(town) { return :below_cost }

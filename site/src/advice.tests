@@ -1,10 +1,13 @@
+import ./forecast
 import ./game { Move }
-import ./helpers { game_with, pass_days }
+import ./helpers { fitting, game_with, pass_days }
+
+fn advice_for(town: Game) -> Advice? { for_town(town, forecast.look_ahead(town)) }
 
 fn advice_after(moves: [Move], days: Int) -> Advice? {
   var town = game_with(moves)
   pass_days(edit town, days)
-  for_town(town)
+  advice_for(town)
 }
 
 test "Crispin speaks to what's wrong" {
@@ -24,12 +27,27 @@ test "once the town knows your work, he tells you to charge for it" {
   town.play(:buy_leather(:bale))
   pass_days(edit town, 240)
   town.play(:buy_leather(:bundle))
-  expect for_town(town) == :try_promise
+  expect advice_for(town) == :try_promise
 
   // By now, the first soles have shown how long they last.
   pass_days(edit town, 240)
   town.play(:buy_leather(:bundle))
-  expect for_town(town) == :too_cheap
+  expect advice_for(town) == :too_cheap
+}
+
+test "a near eviction comes before his welcome, but after a stalled bench and an overdrawn till" {
+  ruinous =
+    [:buy_tool(:press), :order(:rush_leather(true)), :order(:charge(1))] + fitting(:job, :heirloom)
+  expect advice_after(ruinous, 0) == :eviction
+
+  var stalled = game_with([:buy_tool(:press), :order(:charge(1))] + fitting(:job, :heirloom))
+  pass_days(edit stalled, 29)
+  var overdrawn = game_with(ruinous)
+  pass_days(edit overdrawn, 30)
+  for (town, said) in [(stalled, Advice.no_leather), (overdrawn, Advice.in_debt)] {
+    expect forecast.look_ahead(town).eviction is some(day) and day - town.day <= 180
+    expect advice_for(town) == said
+  }
 }
 
 expect Advice.welcome.text.contains("${game.rent} a month")

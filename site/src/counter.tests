@@ -1,4 +1,6 @@
+import json
 import test_tabs { css, open_tab, wait }
+import ./helpers { game_with, pass_days }
 
 with test_tabs
 
@@ -131,4 +133,20 @@ test "the chart of leather prices begins with this month" {
   expect tab.texts(css("#date, #going-rate")) == ["1 May, Year 1", "$3.30 a piece this month"]
   expect tab.texts(css(".rate.now + text")) == ["May"]
   expect tab.attribute(css(".rate.now"), "height") == "20"
+}
+
+test "Crispin warns of an eviction, with its date, once it's 180 days off" {
+  var town = game_with([:order(:rush_leather(true))])
+  pass_days(edit town, 244)
+  tab = open_tab("/")
+  tab.store(:unsent, "lease", `{"town":` + json.encode(town) + "}")
+  expect tab.texts(css("#date")) == ["1 December, Year 1"]
+  expect not tab.has_text(css("#advice"), "evicted")
+
+  tab.click("Play")
+  wait(500ms)
+  expect tab.texts(css("#date, .urgent #advice")) == [
+    "2 December, Year 1",
+    "If you change nothing and buy no more leather, you'll be evicted on 31 May, Year 2. Look to your prices, your soles and what you pay for leather.",
+  ]
 }

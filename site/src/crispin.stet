@@ -5,13 +5,13 @@ import ./session
 import ./words { dollars }
 
 pub view Crispin() {
-  live said = advice.for_town(session.town)
+  live said = advice.for_town(session.town, session.outlook)
 
   <aside class="crispin" class.urgent={@said?.is_urgent else false} aria-label="Advice">
     <Portrait/>
     <div tabindex="-1">
       <b>"Old Crispin, retired cobbler"</b>
-      <p id="advice">{@said?.text else market.gossip(session.town.year())}</p>
+      <p id="advice">{@said?.speech(session.outlook) else market.gossip(session.town.year())}</p>
       if @said is some(:no_leather) { <Remedies/> }
       if @said is some(:shut) {
         <div class="remedies">
