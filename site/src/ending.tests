@@ -1,4 +1,6 @@
+import json
 import test_tabs { css, open_tab, wait }
+import ./helpers { fitting, game_with, pass_days, promises_only }
 
 with test_tabs
 
@@ -28,4 +30,50 @@ test "a medal is announced once, and kept" {
   for _ in 0..4 { tab.click("Next customer") }
   expect tab.count(css(".toast")) == 1
   expect tab.texts(css(".won b")) == ["Best foot forward"]
+}
+
+test "a promised pair that's on the bench at retirement comes off the fortune and the best" {
+  var town = game_with(promises_only)
+  pass_days(edit town, 3_648)
+  tab = open_tab("/")
+  tab.store(:unsent, "lease", `{"town":` + json.encode(town) + "}")
+  tab.click("Next customer")
+  expect tab.texts(css("#till, #nicks-price, .job button"))
+    == ["$2,619", "Only $12!", "Ivan Petrov"]
+  expect tab.texts(css("dialog dd"))[0] == "$2,370"
+  expect tab.texts(css("dialog .hint, #best")) == [
+    "That's after $237 to the next cobbler, who will keep your promises through their last day.",
+    "You left 1 promised pair unmended, which took $12 off your fortune to pay the next cobbler.",
+    "That's your best yet.",
+  ]
+}
+
+test "promised pairs that are waiting at an eviction come off the fortune" {
+  var town = game_with(
+    promises_only
+      + [:buy_tool(:press), :order(:ask_fee(:light, 15)), :order(:ask_fee(:middling, 25))]
+      + [:order(:ask_fee(:heavy, 40))]
+      + fitting(:promise, :heirloom)
+  )
+  pass_days(edit town, 181)
+  tab = open_tab("/")
+  tab.store(:unsent, "lease", `{"town":` + json.encode(town) + "}")
+  tab.click("Next customer")
+  expect tab.texts(css("#date, #till, #nicks-price"))
+    == ["30 September, Year 1", "−$391", "Only $12!"]
+  expect tab.texts(css("dialog dd"))[0] == "−$1,685"
+  expect tab.texts(css("dialog .hint")) == [
+    "That's after $1,198 to the next cobbler, who will keep your promises through their last day.",
+    "You left 8 promised pairs unmended, which took $96 off your fortune to pay the next cobbler.",
+  ]
+}
+
+test "a pair with a bill to pay costs nothing at closing" {
+  var town = game_with([:order(:rush_leather(true))])
+  pass_days(edit town, 424)
+  tab = open_tab("/")
+  tab.store(:unsent, "lease", `{"town":` + json.encode(town) + "}")
+  tab.click("Next customer")
+  expect tab.count(css(".job")) == 1 and tab.count(css("dialog .hint")) == 0
+  expect tab.texts(css("dialog dd"))[0] == "−$322"
 }

@@ -14,6 +14,8 @@ pub fn pass_days(edit game: Game, days: Int) {
   for _ in 0..days { game.pass_day() }
 }
 
+pub const promises_only: List<Move> = [:order(:take_jobs(false)), :order(:offer_promise(true))]
+
 // The moves that give every gait the same grade.
 pub fn fitting(deal: Deal, grade: Grade) -> List<Move> {
   Gait.all.map(gait => Move.order(:fit(deal, gait, grade)))
