@@ -38,7 +38,15 @@ pub fn owed_for_promises(town: Game) -> Int {
   promises.sum(promise => promise.fee * (promise.last_day() - town.day) / days_a_year)
 }
 
-pub fn fortune(town: Game) -> Int { town.shop.books.cash - owed_for_promises(town) }
+pub fn fortune(town: Game) -> Int {
+  // Once the shop has shut, every pair in it with a bill of $0 is paid for, and no other.
+  claim if town.fate != :trading {
+    town.shop.books.cash - owed_for_promises(town) - result
+      == town.nicks_price * town.walkers.count(walker => walker.ticket?.price == 0)
+  }
+
+  town.shop.books.cash - owed_for_promises(town)
+}
 
 pub table Rank | title: Str                      | least: Int {
   down_at_heel | "Down at heel"                  | 0

@@ -45,6 +45,38 @@ test "a fee is earned a day at a time" {
   expect owed_for_promises(town) == 16  // A fifth of Mabel's year is left.
 }
 
+// This watches feet and promises, and never looks at a bill.
+test "every promised repair is either made or paid for out of the fortune" (
+  plan: Plan,
+  weeks_selling: u8?,
+) {
+  set_time_limit(2m)
+  var town = game_with([:order(:rush_leather(true))])
+  adopt(edit town, plan)
+  var is_owed = List.filled(80, false)
+  while town.fate == :trading {
+    // With nothing on sale, promises run out while their pairs may still be waiting.
+    if weeks_selling is some(weeks) and town.day == 7 * Int(weeks) {
+      town.play(:order(:take_jobs(false)))
+      town.play(:order(:offer_promise(false)))
+    }
+
+    had_holes = town.walkers.map(walker => walker.sole.is_worn_through())
+    town.pass_day()
+    for i, walker in town.walkers {
+      if walker.sole.is_worn_through() {
+        if not had_holes[i] and walker.promise is not none { is_owed[i] = true }
+      } else if is_owed[i] {
+        expect walker.sole.is_yours()
+        is_owed[i] = false
+      }
+    }
+  }
+
+  paid_over = town.shop.books.cash - owed_for_promises(town) - fortune(town)
+  expect paid_over == is_owed.count(is_waiting => is_waiting) * town.nicks_price
+}
+
 test "no medal comes free" { expect Medal.all.all(medal => not medal.is_earned(Game())) }
 
 test "heirlooms for all win the medals for being too good" {
