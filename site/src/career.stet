@@ -38,6 +38,16 @@ pub fn owed_for_promises(town: Game) -> Int {
   promises.sum(promise => promise.fee * (promise.last_day() - town.day) / days_a_year)
 }
 
+// A promised pair has a bill of $0, even if its promise has ended. You'll mend them all yourself
+// while the shop is open.
+pub fn abandoned_pairs(town: Game) -> Size {
+  if town.fate == :trading { return 0 }
+  town.walkers.count(walker => walker.ticket?.price == 0)
+}
+
+// The next cobbler is paid Nick's price for each, whether or not you'd begun it.
+pub fn owed_for_pairs(town: Game) -> Int { abandoned_pairs(town) * town.nicks_price }
+
 pub fn fortune(town: Game) -> Int {
   // Once the shop has shut, every pair in it with a bill of $0 is paid for, and no other.
   claim if town.fate != :trading {
@@ -45,7 +55,7 @@ pub fn fortune(town: Game) -> Int {
       == town.nicks_price * town.walkers.count(walker => walker.ticket?.price == 0)
   }
 
-  town.shop.books.cash - owed_for_promises(town)
+  town.shop.books.cash - owed_for_promises(town) - owed_for_pairs(town)
 }
 
 pub table Rank | title: Str                      | least: Int {

@@ -11,6 +11,7 @@ pub view Ending() {
   live fortune = career.fortune(session.town)
   live rank = career.rank_of(@fortune)
   live owed = career.owed_for_promises(session.town)
+  live pairs = career.abandoned_pairs(session.town)
 
   <dialog.AlertDialog class="ending" aria-label="The reckoning" on.close={session.close_overlay()}>
     if session.town.fate == :evicted {
@@ -40,6 +41,11 @@ pub view Ending() {
     if @owed > 0 {
       <p class="hint">
         "That's after {dollars(@owed)} to the next cobbler, who will keep your promises through their last day."
+      </p>
+    }
+    if @pairs > 0 {
+      <p class="hint">
+        "You left {@pairs.with_noun("promised pair", "promised pairs")} unmended, which took {dollars(career.owed_for_pairs(session.town))} off your fortune to pay the next cobbler."
       </p>
     }
     if session.best_fortune is some(best) {

@@ -77,3 +77,21 @@ test "a pair with a bill to pay costs nothing at closing" {
   expect tab.count(css(".job")) == 1 and tab.count(css("dialog .hint")) == 0
   expect tab.texts(css("dialog dd"))[0] == "−$322"
 }
+
+test "a pair whose promise has ended is paid for too, and a saved best stays as it was" {
+  var town = game_with(promises_only)
+  pass_days(edit town, 2)
+
+  // Few leases end like this, so the save is edited to leave Mabel's pair without its promise.
+  ended = json.encode(town)
+    .replace(`"promise":{"signed":2,"fee":80,"was_used":true}`, `"promise":null`)
+    .replace(`"trading"`, `"retired"`)
+  tab = open_tab("/")
+  tab.store(:unsent, "lease", `{"best_fortune":380,"town":` + ended + "}")
+  tab.click("See the reckoning")
+  expect tab.texts(css("dialog dd"))[0] == "$365"
+  expect tab.texts(css("dialog .hint, #best")) == [
+    "You left 1 promised pair unmended, which took $15 off your fortune to pay the next cobbler.",
+    "Your best is $380.",
+  ]
+}

@@ -67,7 +67,7 @@ test "a finished lease is ranked, and its fortune outlasts the next one" {
 
   late.pass_day()
   owed = career.owed_for_promises(late)
-  fortune = late.shop.books.cash - owed
+  fortune = late.shop.books.cash - owed - 12  // Ivan's promised pair is left on the bench.
   expect owed > 0 and 0 < fortune < 2_500
   expect tab.texts(css("#date, dialog h2")) == ["31 March, Year 10", "Down at heel"]
   expect tab.has_text(css("dialog"), "With $2,500 you'd have been “Living on a shoestring”.")
