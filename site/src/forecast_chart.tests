@@ -246,3 +246,25 @@ test "unticking the rush brings back the forecast that assumes bundles" {
     "As things stand, these 12 months bring $2,196 for 122 repairs, and the year after $1,674 for 93 repairs.",
   ]
 }
+
+fn heirloom_town(day: Int) -> game.Game {
+  var town = helpers.game_with(
+    helpers.promises_only + [:buy_tool(:press)] + helpers.fitting(:promise, :heirloom)
+  )
+  helpers.pass_days(edit town, day)
+  town
+}
+
+test "soles that give out after the chart's last month are counted beside it" {
+  tab = open_tab("/")
+  for (day, date, piled, counts) in [
+    (0, "1 April, Year 1", 80, List<Text>()),
+    (365, "1 April, Year 2", 57, ["23 later in the lease"]),
+    (2_920, "1 April, Year 9", 69, ["11 outlast the lease"]),
+  ] {
+    tab.store(:unsent, "lease", `{"town":` + json.encode(heirloom_town(day)) + "}")
+    expect tab.texts(css("#date")) == [date]
+    expect tab.count(css(".slab")) == piled
+    expect tab.texts(css(".overflow")) == counts
+  }
+}
