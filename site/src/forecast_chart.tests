@@ -268,3 +268,29 @@ test "soles that give out after the chart's last month are counted beside it" {
     expect tab.texts(css(".overflow")) == counts
   }
 }
+
+fn soles_lasting_past(town: game.Game, day: Int) -> Int {
+  town.walkers.count(walker => walker.sole.steps_left() > (day - town.day) * walker.person.pace)
+}
+
+fn count_saying(counts: [Text], word: Str) -> Int {
+  count = counts.first_where(text => text.contains(word)) else return 0
+  count.cut(' ').0.to_int() else panic("a count has no number")
+}
+
+test "all through the lease, each of the eighty is shown exactly once" {
+  set_time_limit(2m)
+  day = each(260, 500, 1_500, 2_400, 2_737, 2_738, 3_300, 3_600, 3_649)
+  town = if each(false, true) { heirloom_town(day) } else { steady_town(day) }
+  tab = open_tab("/")
+  tab.store(:unsent, "lease", `{"town":` + json.encode(town) + "}")
+  expect town.day == day
+
+  counts = tab.texts(css(".overflow"))
+  (later, beyond) = (count_saying(counts, "later"), count_saying(counts, "outlast"))
+  expect tab.count(css(".slab")) + tab.count(css(".job")) + later + beyond == 80
+  expect beyond == soles_lasting_past(town, 3_649)
+  expect later + beyond
+    == soles_lasting_past(town, calendar.first_day(min(town.month() + 30, 120)) - 1)
+  expect counts.size == [later, beyond].count(count => count > 0)
+}
