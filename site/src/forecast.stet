@@ -107,6 +107,24 @@ pub fn columns(town: Game, outlook: Outlook) -> List<Column> {
   found
 }
 
+pub type Reach = later_in_lease | beyond_lease
+
+// Soles that give out after the chart's last month. They're no part of its scale or its spells.
+pub data Overflow { key reach: Reach, dues: List<Due> }
+
+// This leaves out an overflow that has no soles.
+pub fn overflows(town: Game) -> List<Overflow> {
+  end = first_month(town) + months_shown
+  all = dues(town)
+  later = all.filter(due => end <= calendar.month_of(due.day) < lease_months)
+  beyond = all.filter(due => calendar.month_of(due.day) >= lease_months)
+
+  var found = List<Overflow>()
+  if not later.is_empty() { found.push(Overflow { reach: :later_in_lease, dues: later }) }
+  if not beyond.is_empty() { found.push(Overflow { reach: :beyond_lease, dues: beyond }) }
+  found
+}
+
 pub table Trade | label: Str {
   boom          | "Boom"
   drought       | "Drought"

@@ -1,7 +1,7 @@
-.forecast { grid-area: forecast; padding-block: 0.6rem; }
+.forecast { container-type: inline-size; grid-area: forecast; padding-block: 0.6rem; }
 .scroller { margin-top: 0.3rem; overflow-x: auto; }
 svg { display: block; min-width: 44rem; width: 100%; }
-text { fill: var(--faded-ink); font-size: 10.5px; text-anchor: middle; }
+text { fill: var(--faded-ink); font-size: 11px; text-anchor: middle; }
 .count { text-anchor: end; }
 .year { fill: var(--ink); font-weight: 700; text-anchor: start; }
 .gridline { stroke: #3a221818; }
@@ -12,6 +12,13 @@ text { fill: var(--faded-ink); font-size: 10.5px; text-anchor: middle; }
 .repairs { fill: #f3e4c6; stroke: #c3a678; }
 .past .repairs { fill: #d9c29a; }
 .slab { fill: var(--sole); }
+
+.overflow .reach { stroke: #c3a678; stroke-dasharray: 3 3; }
+.sum { fill: var(--ink); font-size: 20px; font-weight: 700; }
+
+/* Where the chart scrolls, its counts begin out of sight, so they're said under it too. */
+#off-screen { display: none; }
+@container (max-width: 43rem) { #off-screen { display: block; } }
 
 .spell rect { fill: var(--tone); opacity: 0.1; }
 .spell text { fill: var(--tone); font-size: 12px; font-weight: 700; }
@@ -25,5 +32,5 @@ text { fill: var(--faded-ink); font-size: 10.5px; text-anchor: middle; }
 svg:focus-visible { outline-offset: -2px; }
 .forecast:not(:has(svg:focus-visible)) .hint { visibility: hidden; }
 
-#reading { font-size: 0.84rem; margin: 0.3rem 0 0; }
+#reading, #off-screen { font-size: 0.84rem; margin: 0.3rem 0 0; }
 strong { color: var(--loss); }

@@ -2,7 +2,7 @@
 import widgets/list_keys
 import ./books { Page }
 import ./calendar { Month }
-import ./forecast { Column, Due, Spell }
+import ./forecast { Column, Due, Overflow, Reach, Spell }
 import ./session
 import ./words { dollars, make_class }
 
@@ -11,32 +11,44 @@ const column_width = 25
 const top = 22
 const floor = 162
 
+// What the pointer or the arrows can be on.
+type Stop = month(Month) | overflow(Reach)
+
+fn Stop.id(self) -> HtmlName {
+  match self {
+    :month(month) => "month-{month}"
+    :overflow(reach) => "soles-{reach.name}"
+  }
+}
+
 pub view ForecastChart() {
-  var pointed: Month? = none
+  var pointed: Stop? = none
   live columns = forecast.columns(session.town, session.outlook)
+  live overflows = forecast.overflows(session.town)
   live first = @columns[0].month
   live tallest = @columns.map(column => max(column.dues.size, column.repairs else 0)).max() else 0
   live scale = max(1, @tallest.ceil_div(10)) * 10
 
   // The first arrow goes to this month.
   fn step(move: list_keys.Move) {
-    months = @columns.map(column => column.month)
-    from = if @pointed is some(month) { months.find(month) } else { none }
+    stops = @columns.map(column => Stop.month(column.month))
+      + @overflows.map(overflow => Stop.overflow(overflow.reach))
+    from = if @pointed is some(stop) { stops.find(stop) } else { none }
     to = if from is none and move is :next | :previous {
-      session.month
+      Stop.month(session.month)
     } else {
-      months[list_keys.item_after(move, from, months.size, :stop, _ => true) else return]
+      stops[list_keys.item_after(move, from, stops.size, :stop, _ => true) else return]
     }
 
     @pointed = to
-    Window.scroll_into_view("month-{to}")
+    Window.scroll_into_view(to.id())
   }
 
   <section class="panel forecast" aria-label="Forecast">
     <header class="heading"><h2>"Forecast of wearing soles"</h2><Key/></header>
     <div class="scroller">
       <svg
-        viewBox="0 0 930 192"
+        viewBox="0 0 990 192"
         role="group"
         aria-label="Soles and repairs by month"
         tabindex="0"
@@ -57,8 +69,15 @@ pub view ForecastChart() {
             column={column}
             x={x_of(i)}
             unit={F64(floor - top) / F64(@scale)}
-            is_pointed={column.month == @pointed}
-            on.point={@pointed = column.month}
+            is_pointed={@pointed == :month(column.month)}
+            on.point={@pointed = :month(column.month)}
+          />
+        }
+        for overflow in @overflows {
+          <Count
+            overflow={overflow}
+            is_pointed={@pointed == :overflow(overflow.reach)}
+            on.point={@pointed = :overflow(overflow.reach)}
           />
         }
         <path
@@ -67,9 +86,16 @@ pub view ForecastChart() {
         />
       </svg>
     </div>
+    if not @overflows.is_empty() {
+      <p id="off-screen">
+        "After the chart's last month, {@overflows.map(count_text).join(", and ")}."
+      </p>
+    }
     <p id="reading">
-      if @columns.first_where(column => column.month == @pointed) is some(column) {
+      if @columns.first_where(column => @pointed == :month(column.month)) is some(column) {
         {column_text(column, session.month)}
+      } else if @overflows.first_where(it => @pointed == :overflow(it.reach)) is some(overflow) {
+        {overflow_text(overflow)}
       } else if session.is_over {
         "The shop is shut, but the town walks on."
       } else {
@@ -114,7 +140,7 @@ view Pile(column: Column, x: Int, unit: F64, is_pointed: Bool, on.point) {
   live height = F64(column.repairs else 0) * unit
 
   <g
-    id="month-{column.month}"
+    id={Stop.month(column.month).id()}
     class="pile"
     class.pointed={is_pointed}
     class.past={column.month < session.month}
@@ -144,15 +170,51 @@ view Slab(due: Due, y: F64, thickness: F64) {
   />
 }
 
+view Count(overflow: Overflow, is_pointed: Bool, on.point) {
+  <g
+    id={Stop.overflow(overflow.reach).id()}
+    class="overflow"
+    class.pointed={is_pointed}
+    transform="translate({x_of(forecast.months_shown) + 5} {top + Int(overflow.reach) * 73})"
+    role="img"
+    aria-label={overflow_text(overflow)}
+    on.pointerenter={on.point()}
+  >
+    <rect class="reach" width="56" height="67" rx="5"/>
+    <text class="sum" x="28" y="27">"{overflow.dues.size} "</text>
+    <text x="28" y="43">
+      match overflow.reach {
+        :later_in_lease => "later in "
+        :beyond_lease => if overflow.dues.size == 1 { "outlasts " } else { "outlast " }
+      }
+    </text>
+    <text x="28" y="56">"the lease"</text>
+  </g>
+}
+
+fn count_text(overflow: Overflow) -> Text {
+  count = overflow.dues.size
+  match overflow.reach {
+    :later_in_lease => "{count.with_noun("sole gives", "soles give")} out later in the lease"
+    :beyond_lease => "{count.with_noun("sole outlasts", "soles outlast")} the lease"
+  }
+}
+
+fn overflow_text(overflow: Overflow) -> Text {
+  "{count_text(overflow)}: {whose_text(overflow.dues)}."
+}
+
 fn column_text(column: Column, now: Month) -> Text {
   title = calendar.month_text(column.month)
   repairs = (column.repairs else 0).with_noun("repair", "repairs")
   if column.month < now { return "{title}: you made {repairs}." }
+  "{title}: {repairs} expected. Soles still to give out: {whose_text(column.dues)}."
+}
 
-  yours = column.dues.filter(due => due.make is :yours(_)).map(due => "the {due.person.trade}")
-  nicks = column.dues.size - yours.size
-  whose = if yours.is_empty() { "" } else { " ({words.some_of(yours)})" }
-  "{title}: {repairs} expected. Soles still to give out: {nicks} of Nick's and {yours.size} of yours{whose}."
+fn whose_text(dues: [Due]) -> Text {
+  yours = dues.filter(due => due.make is :yours(_)).map(due => "the {due.person.trade}")
+  names = if yours.is_empty() { "" } else { " ({words.some_of(yours)})" }
+  "{dues.size - yours.size} of Nick's and {yours.size} of yours{names}"
 }
 
 view Prospects() {

@@ -294,3 +294,55 @@ test "all through the lease, each of the eighty is shown exactly once" {
     == soles_lasting_past(town, calendar.first_day(min(town.month() + 30, 120)) - 1)
   expect counts.size == [later, beyond].count(count => count > 0)
 }
+
+test "the counts can be read by the pointer, the keys and a screen reader" {
+  later = "8 soles give out later in the lease: 0 of Nick's and 8 of yours (the miller, the florist, the carpenter and 5 more)."
+  beyond = "4 soles outlast the lease: 0 of Nick's and 4 of yours (the lawyer, the hatter, the banker and 1 more)."
+  tab = open_tab("/")
+  tab.store(:unsent, "lease", `{"town":` + json.encode(heirloom_town(2_200)) + "}")
+  for reading in [later, beyond] {
+    tab.hover(test_tabs.role(:img, reading))
+    expect tab.texts(css("#reading")) == [reading]
+  }
+
+  tab.hover("Play")
+  tab.press_in(test_tabs.role(:tab, "Medals"), "shift+tab")
+  tab.press("end")
+  expect tab.texts(css("#reading")) == [beyond]
+  tab.press("left")
+  expect tab.texts(css("#reading")) == [later]
+  tab.press("left")
+  expect tab.has_text(css("#reading"), "September, Year 9: ")
+}
+
+test "a count that's larger than any month leaves the scale alone, and is no boom" {
+  tab = open_tab("/")
+  tab.store(:unsent, "lease", `{"town":` + json.encode(heirloom_town(365)) + "}")
+  expect tab.texts(css(".count, .overflow")) == ["0", "5", "10", "23 later in the lease"]
+  expect tab.count(css(".spell-boom")) == 0
+}
+
+test "on a phone, the counts can be read without scrolling the chart" {
+  set_time_limit(2m)
+  said = "After the chart's last month, 8 soles give out later in the lease, and 4 soles outlast the lease."
+  tab = open_tab("/")
+  tab.resize(1_400, 900)
+  tab.store(:unsent, "lease", `{"town":` + json.encode(heirloom_town(2_200)) + "}")
+  expect not tab.is_visible(said)
+  tab.resize(360, 740)
+  expect not tab.overflows_horizontally(css("html"))
+  expect tab.is_visible(said)
+}
+
+test "a sole that gives out on the lease's last day is in it, and a day later outlasts it" {
+  // The librarian walks 2,000 steps a day, and her heirlooms are good for 8,000,000.
+  tab = open_tab("/")
+  sole = `"person":"agnes","sole":{"make":{"nicks":"pasteboard"},"walked":225000}`
+  for (days_left, count) in [(3_649, "1 later in the lease"), (3_650, "1 outlasts the lease")] {
+    heirloom = `"person":"agnes","sole":{"make":{"yours":"heirloom"},"walked":`
+      + "{8_000_000 - days_left * 2_000}"
+      + "}"
+    tab.store(:unsent, "lease", `{"town":` + json.encode(game.Game()).replace(sole, heirloom) + "}")
+    expect tab.texts(css(".overflow")) == [count]
+  }
+}
