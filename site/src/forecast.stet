@@ -30,6 +30,9 @@ pub fn wears_through(walker: Walker, today: Day) -> Day? {
 
 // Your own soles come first, so that they lie at the bottom of each pile.
 fn dues(town: Game) -> List<Due> {
+  claim every due in result { due.day > town.day }
+  claim result.size == town.walkers.count(walker => not walker.sole.is_worn_through())
+
   found = town.walkers.filter_map(walker => {
     some(Due {
       person: walker.person,
@@ -95,12 +98,19 @@ pub fn Outlook.year_from(self, from: Month) -> Page {
 pub data Column { key month: Month, dues: List<Due>, repairs: Int? }
 
 pub fn columns(town: Game, outlook: Outlook) -> List<Column> {
+  claim result.sum(column => column.dues.size) == dues(town).count(due => is_on_chart(due, town))
+
   first = first_month(town)
   var found = List.filled_by(months_shown, i => {
     Column { month: first + i, dues: [], repairs: outlook.pages.get(first + i)?.repairs }
   })
 
-  for due in dues(town) {
+  all = dues(town)
+  for at, due in all {
+    invariant found.size == months_shown
+    invariant found.sum(column => column.dues.size)
+      == all[..at].count(done => is_on_chart(done, town))
+
     if edit found.get(calendar.month_of(due.day) - first) is some(column) { column.dues.push(due) }
   }
 
@@ -114,6 +124,9 @@ pub data Overflow { key reach: Reach, dues: List<Due> }
 
 // This leaves out an overflow that has no soles.
 pub fn overflows(town: Game) -> List<Overflow> {
+  claim result.sum(overflow => overflow.dues.size)
+    == dues(town).count(due => not is_on_chart(due, town))
+
   end = first_month(town) + months_shown
   all = dues(town)
   later = all.filter(due => end <= calendar.month_of(due.day) < lease_months)
@@ -123,6 +136,18 @@ pub fn overflows(town: Game) -> List<Overflow> {
   if not later.is_empty() { found.push(Overflow { reach: :later_in_lease, dues: later }) }
   if not beyond.is_empty() { found.push(Overflow { reach: :beyond_lease, dues: beyond }) }
   found
+}
+
+spec fn is_on_chart(due: Due, town: Game) -> Bool {
+  calendar.month_of(due.day) < first_month(town) + months_shown
+}
+
+// The piles, the counts beside them and the worn-through soles in your shop come to eighty.
+pub proof fn no_sole_is_lost(town: Game, outlook: Outlook) {
+  claim columns(town, outlook).sum(column => column.dues.size)
+      + overflows(town).sum(overflow => overflow.dues.size)
+      + town.walkers.count(walker => walker.sole.is_worn_through())
+    == 80
 }
 
 pub table Trade | label: Str {
