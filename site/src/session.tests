@@ -121,3 +121,24 @@ test "a lease that an earlier version saved goes on, and doesn't come back once 
   expect tab.texts(css("#date, #till, .won b")) == ["1 April, Year 1", "$300"]
   expect json.try_decode<Save>(tab.stored(:unsent, "lease") else "")?.best_fortune == 5_000
 }
+
+const new_lease_notice = "The saved game couldn't be read, so this is a new lease."
+
+test "a damaged save is explained, until that's dismissed" {
+  tab = open_tab("/")
+  tab.store(:unsent, "lease", "not a lease")
+  tab.reload()
+  expect tab.texts(css("#date, #till")) == ["1 April, Year 1", "$300"]
+  expect tab.is_visible(new_lease_notice)
+
+  tab.click("Next customer")
+  wait(1h)
+  expect tab.is_visible(new_lease_notice)
+
+  tab.click("Dismiss")
+  wait(1s)
+  expect not tab.is_visible(new_lease_notice)
+  tab.reload()
+  expect tab.texts(css("#date")) == ["3 April, Year 1"]
+  expect not tab.is_visible(new_lease_notice)
+}
