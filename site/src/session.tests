@@ -142,3 +142,51 @@ test "a damaged save is explained, until that's dismissed" {
   expect tab.texts(css("#date")) == ["3 April, Year 1"]
   expect not tab.is_visible(new_lease_notice)
 }
+
+const earlier_lease_notice =
+  "The saved game couldn't be read, so this is a lease from an earlier version."
+
+type Kept = nothing | sound | garbled | empty | cut_short | cooked
+
+fn keep(tab: test_tabs.BrowserTab, area: test_tabs.TabStorageArea, kept: Kept, town: Game) {
+  sound = json.encode(Save { town })
+  text = match kept {
+    :nothing => return
+    :sound => sound
+    :garbled => "not a lease"
+    :empty => ""
+    :cut_short => sound.first_bytes(sound.size / 2)
+    :cooked => sound.replace(`"cash":`, `"cash":1`)
+  }
+
+  tab.store(area, "lease", text)
+}
+
+test "whatever is saved, there's a notice just when the newest save is lost, and it names the lease" {
+  set_time_limit(2m)
+  newest = each(Kept.all)
+  older = each(Kept.nothing, Kept.sound, Kept.garbled)
+  tab = test_tabs.open_blank_tab()
+  keep(tab, :local, older, game_with([:buy_tool(:awl)]))
+  tab.visit("/")
+
+  // The page either hears of this as another tab's save, or opens with it.
+  keep(tab, :unsent, newest, game_with([:buy_tool(:lamp)]))
+  if each(false, true) { tab.reload() }
+  wait(1s)
+
+  expected: (Text, Text?) = match (newest, older) {
+    (:sound, _) => ("$240", none)
+    (:nothing, :nothing) => ("$300", none)
+    (:nothing, :sound) => ("$200", none)
+    (_, :sound) => ("$200", some(earlier_lease_notice))
+    else => ("$300", some(new_lease_notice))
+  }
+
+  expect tab.texts(css("#till")) == [expected.0]
+  expect if expected.1 is some(notice) {
+    tab.is_visible(notice)
+  } else {
+    tab.count(css(".toast")) == 0
+  }
+}
