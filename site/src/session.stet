@@ -29,6 +29,21 @@ live earlier = storage.slot("lease", Save { town: Game() })
 live saved =
   storage.slot("lease", @earlier.value, area: :unsent, on.outside_change: follow_other_tab())
 
+// What a tab takes up in place of a save that can't be read.
+table StandIn   | notice: Str {
+  new_lease     | "The saved game couldn't be read, so this is a new lease."
+  earlier_lease | "The saved game couldn't be read, so this is a lease from an earlier version."
+}
+
+fn find_stand_in() -> StandIn? {
+  if @saved.found is not none { return none }
+  if not @saved.is_unreadable and not @earlier.is_unreadable { return none }
+  if @earlier.found is none { :new_lease } else { :earlier_lease }
+}
+
+// This is none once its notice has been dismissed.
+var stand_in = find_stand_in()
+
 pub var town = @saved.value.town
 pub var medals = @saved.value.medals
 pub var best_fortune = @saved.value.best_fortune
@@ -71,6 +86,16 @@ fn follow_other_tab() {
   (@town, @settled, @loaded_diary) = (latest.town, latest.town, latest.town.diary)
   (@medals, @best_fortune) = (latest.medals, latest.best_fortune)
   (@is_running, @overlay) = (false, none)
+  @stand_in = find_stand_in()
+}
+
+// A toast with a button goes when its task restarts, so this never names a lease that's gone.
+task explain_stand_in {
+  restart on @stand_in
+
+  shown = @stand_in else return
+  _ = await toasts.show_with_button(shown.notice, "Carry on", kind: :warning, duration: 0s)
+  @stand_in = none
 }
 
 task save_on_leaving {
@@ -88,6 +113,7 @@ pub fn start_over() {
   @medals = []
   @overlay = none
   @is_running = false
+  if @stand_in is not none { @stand_in = :new_lease }
   settle()
 }
 

@@ -146,47 +146,72 @@ test "a damaged save is explained, until that's dismissed" {
 const earlier_lease_notice =
   "The saved game couldn't be read, so this is a lease from an earlier version."
 
-type Kept = nothing | sound | garbled | empty | cut_short | cooked
+type Kept = nothing | sound | damaged
 
 fn keep(tab: test_tabs.BrowserTab, area: test_tabs.TabStorageArea, kept: Kept, town: Game) {
-  sound = json.encode(Save { town })
-  text = match kept {
-    :nothing => return
-    :sound => sound
-    :garbled => "not a lease"
-    :empty => ""
-    :cut_short => sound.first_bytes(sound.size / 2)
-    :cooked => sound.replace(`"cash":`, `"cash":1`)
+  match kept {
+    :nothing => {}
+    :sound => tab.store(area, "lease", json.encode(Save { town }))
+    :damaged => tab.store(area, "lease", "not a lease")
   }
-
-  tab.store(area, "lease", text)
 }
 
 test "whatever is saved, there's a notice just when the newest save is lost, and it names the lease" {
   set_time_limit(2m)
-  newest = each(Kept.all)
-  older = each(Kept.nothing, Kept.sound, Kept.garbled)
-  tab = test_tabs.open_blank_tab()
+  (newest, older) = (each(Kept.all), each(Kept.all))
+  tab = open_tab("/")
   keep(tab, :local, older, game_with([:buy_tool(:awl)]))
-  tab.visit("/")
-
-  // The page either hears of this as another tab's save, or opens with it.
   keep(tab, :unsent, newest, game_with([:buy_tool(:lamp)]))
-  if each(false, true) { tab.reload() }
+  tab.reload()
   wait(1s)
 
   expected: (Text, Text?) = match (newest, older) {
     (:sound, _) => ("$240", none)
     (:nothing, :nothing) => ("$300", none)
     (:nothing, :sound) => ("$200", none)
-    (_, :sound) => ("$200", some(earlier_lease_notice))
+    (:damaged, :sound) => ("$200", some(earlier_lease_notice))
     else => ("$300", some(new_lease_notice))
   }
 
   expect tab.texts(css("#till")) == [expected.0]
-  expect if expected.1 is some(notice) {
-    tab.is_visible(notice)
+  if expected.1 is some(notice) {
+    expect tab.is_visible(notice)
   } else {
-    tab.count(css(".toast")) == 0
+    expect tab.count(css(".toast")) == 0
   }
+}
+
+test "however a save is damaged, an open tab keeps its lease, and the next visit is told" {
+  sound = json.encode(Save { town: game_with([:buy_tool(:lamp)]) })
+  tab = open_tab("/")
+  tab.store(:unsent, "lease", sound)
+  tab.store(
+    :unsent,
+    "lease",
+    each("", "null", sound.first_bytes(sound.size / 2), sound.replace(`"cash":`, `"cash":1`)),
+  )
+  expect tab.texts(css("#till, .toast")) == ["$240"]
+
+  tab.reload()
+  expect tab.is_visible(new_lease_notice)
+  tab.click("Carry on")
+  wait(1s)
+  expect tab.texts(css("#till, .toast")) == ["$300"]
+}
+
+test "the notice doesn't go on naming a lease that has been replaced" {
+  tab = open_tab("/")
+  tab.store(:local, "lease", json.encode(Save { town: game_with([:buy_tool(:awl)]) }))
+  tab.store(:unsent, "lease", "not a lease")
+  tab.reload()
+  expect tab.is_visible(earlier_lease_notice)
+
+  for target in ["How to play", "Start over", "Give it up"] { tab.click(target) }
+  wait(1s)
+  expect tab.is_visible(new_lease_notice) and tab.count(css(".toast")) == 1
+
+  // After a crash, a sound save can come back like this, a moment after the page opens.
+  tab.store(:unsent, "lease", json.encode(Save { town: game_with([:buy_tool(:lamp)]) }))
+  wait(1s)
+  expect tab.texts(css("#till, .toast")) == ["$240"]
 }
