@@ -9,7 +9,7 @@ text { fill: var(--faded-ink); font-size: 11px; text-anchor: middle; }
 
 .reach { fill: transparent; }
 .pointed .reach { fill: #3a221814; }
-.repairs { fill: #f3e4c6; stroke: #c3a678; }
+.repairs { fill: #f3e4c6; stroke: #8f7043; }
 .past .repairs { fill: #d9c29a; }
 .slab { fill: var(--sole); }
 
@@ -27,7 +27,7 @@ text { fill: var(--faded-ink); font-size: 11px; text-anchor: middle; }
 
 .key { display: flex; flex-wrap: wrap; gap: 0 0.9rem; }
 .key i { background: var(--sole); border-radius: 1px 1px 5px 1px; display: inline-block; height: 0.4rem; margin-right: 0.3rem; width: 0.9rem; }
-.key .trade { background: #f3e4c6; border: 1px solid #c3a678; border-radius: 2px; height: 0.7rem; width: 0.7rem; }
+.key .trade { background: #f3e4c6; border: 1px solid #8f7043; border-radius: 1px; height: 0.7rem; width: 0.45rem; }
 
 svg:focus-visible { outline-offset: -2px; }
 .forecast:not(:has(svg:focus-visible)) .hint { visibility: hidden; }

@@ -150,7 +150,7 @@ view Pile(column: Column, x: Int, unit: F64, is_pointed: Bool, on.point) {
     on.pointerenter={on.point()}
   >
     <rect class="reach" y={top - floor} width={column_width} height={floor - top + 18} rx="3"/>
-    <rect class="repairs" x="1.5" y={-@height} width="22" height={@height} rx="2"/>
+    <rect class="repairs" x="15" y={-@height} width="8" height={@height} rx="1"/>
     for i, due in column.dues {
       <Slab due={due} y={-F64(i + 1) * unit} thickness={unit}/>
     }
@@ -165,7 +165,7 @@ view Pile(column: Column, x: Int, unit: F64, is_pointed: Bool, on.point) {
 view Slab(due: Due, y: F64, thickness: F64) {
   <path
     class="slab {make_class(due.make)}"
-    transform="translate(3.5 {y.to_fixed(2)}) scale(1 {(thickness / 10.0).to_fixed(3)})"
+    transform="translate(2 {y.to_fixed(2)}) scale(0.66 {(thickness / 10.0).to_fixed(3)})"
     d="M0 1H18q0 8-4 8H11L7.5 6H6V9H0Z"
   />
 }

@@ -346,3 +346,12 @@ test "a sole that gives out on the lease's last day is in it, and a day later ou
     expect tab.texts(css(".overflow")) == [count]
   }
 }
+
+test "a month's bar stands clear of its pile, and of the next month's" {
+  set_time_limit(2m)
+  tab = open_tab("/")
+  pile = tab.bounding_box(css("#month-0 .repairs + .slab"))
+  bar = tab.bounding_box(css("#month-0 .repairs"))
+  next_pile = tab.bounding_box(css("#month-1 .repairs + .slab"))
+  expect pile.x + pile.width <= bar.x and bar.x + bar.width <= next_pile.x
+}
