@@ -94,6 +94,7 @@ test "the poll follows the prices" {
   tab.type("Heavy walkers", "1")
   expect tab.texts(css(".tally b")) == ["58", "0", "22"]
   expect tab.count(css("#poll-heavy .vote-promise")) == 22
+  expect tab.has_text(css(".tally + .hint"), "Promise holders are counted by their next choice too")
 }
 
 test "a promise is paid for at once, and stands when the offer is withdrawn" {

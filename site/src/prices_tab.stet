@@ -80,6 +80,7 @@ view Poll() {
   </ul>
   <p class="hint">
     "Each goes by your price, how long your last sole lasted them, and how long they waited for it. "
-    "A better sole only counts once they've walked on it."
+    "A better sole only counts once they've walked on it. "
+    "Promise holders are counted by their next choice too, which falls when their promise ends."
   </p>
 }

@@ -101,6 +101,11 @@ view Reckoning(met: Walker) {
     <p class="hint">
       "{@temper.label}: looks that far ahead, and counts a day's wait as {dollars(@temper.wet_day_cost)}."
     </p>
+    if met.promise is some(promise) {
+      <p id="next-choice">
+        "They stay with you through {date_text(promise.last_day())}. This is how they'd choose when that promise ends, on {date_text(promise.last_day() + 1)}."
+      </p>
+    }
     for option in Choice.all {
       <div class="option" class.chosen={session.town.leaning_of(met.person) == option}>
         <span>{option.label}</span>

@@ -93,3 +93,25 @@ test "a card picks the cobbler that its walker then does, around an unused promi
   expect done == ["let your promise lapse", "took your promise for $17"]
   expect shown == ["Quick Nick", "You, by the year"]
 }
+
+test "a holder's card says when they'll choose, and that's the day that they do" {
+  var town = game_with([:order(:offer_promise(true))])
+  pass_days(edit town, 2)
+  town.play(:order(:offer_promise(false)))
+  town.play(:order(:rush_leather(true)))
+  tab = open_tab("/")
+  tab.store(:unsent, "lease", `{"town":` + json.encode(town) + "}")
+  tab.click(css("#walker-mabel"))
+  expect tab.texts(css("#next-choice, .chosen span")) == [
+    "They stay with you through 2 April, Year 2. This is how they'd choose when that promise ends, on 3 April, Year 2.",
+    "You, by the job",
+  ]
+
+  tab.press("escape")
+  tab.click(css("#walker-agnes"))
+  expect tab.count(css(".chosen")) == 1 and tab.count(css("#next-choice")) == 0
+
+  pass_days(edit town, 370)
+  lapses = town.diary.filter(entry => entry.person == :mabel and entry.deed == :lapsed)
+  expect lapses.map(entry => date_text(entry.day)) == ["3 April, Year 2"]
+}
