@@ -83,6 +83,14 @@ test "the impatient errand runner walks out of the first queue, and the books co
   expect game.shop.books.current.walkouts == 1
 }
 
+test "a price cut doesn't reach the queue" {
+  var game = Game()
+  pass_days(edit game, 2)
+  game.play(:order(:charge(1)))
+  pass_days(edit game, 2)
+  expect game.walker(:mabel).paid_you == 18 and game.walker(:ines).ticket?.price == 1
+}
+
 // What a neighbor would say that someone did today, leaving out any promise that they signed.
 fn deeds_seen(before: Walker, after: Walker) -> List<Deed> {
   var deeds = List<Deed>()
