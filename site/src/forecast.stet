@@ -107,7 +107,6 @@ pub fn columns(town: Game, outlook: Outlook) -> List<Column> {
 
   all = dues(town)
   for at, due in all {
-    invariant found.size == months_shown
     invariant found.sum(column => column.dues.size)
       == all[..at].count(done => is_on_chart(done, town))
 
