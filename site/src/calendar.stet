@@ -1,8 +1,9 @@
-// The town's calendar. Days and months count from 0, at the start of the lease on 1 April, and
-// every year has 365 days.
+// The town's calendar. Days, months and quarters count from 0, at the start of the lease on
+// 1 April, and every year has 365 days.
 
 pub type Day = Int where it >= 0
 pub type Month = Int where it >= 0
+pub type Quarter = Int where it >= 0
 pub type Season = spring | summer | autumn | winter
 
 pub const days_a_year = 365
@@ -35,6 +36,10 @@ pub fn month_of(day: Day) -> Month {
   months_begun = MonthName.all.count(name => name.starts <= day % days_a_year)
   day / days_a_year * 12 + months_begun - 1
 }
+
+pub fn quarter_of(day: Day) -> Quarter { month_of(day) / 3 }
+pub fn opening_day(quarter: Quarter) -> Day { first_day(quarter * 3) }
+pub fn closing_day(quarter: Quarter) -> Day { opening_day(quarter + 1) - 1 }
 
 pub fn month_text(month: Month) -> Text { "{name_of(month).label}, Year {year_of(month)}" }
 

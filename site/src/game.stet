@@ -4,8 +4,9 @@ import json { Json }
 import ./bench_laws {
   got_the_grade_due, grade_due, hours_worked, is_ready, leather_cut, supplied, was_not_overtaken,
 }
-import ./calendar { Day, Month }
+import ./calendar { Day, Month, Quarter }
 import ./choice { Choice, Count, Memory, Price, Quote }
+import ./commissions { Buyer, Commission, Commissions }
 import ./folk { Gait, Person }
 import ./laws { had_a_fair_day, had_a_fair_morning, prices_on_show, was_at_most_mended }
 import ./market { Lot }
@@ -35,6 +36,7 @@ pub type Game {
   pub readonly orders: Orders = Orders {},
   pub readonly nicks_price: Price,
   pub readonly diary: List<Entry> = [],
+  pub readonly commissions: Commissions = Commissions(),
 }
   claim @walkers.size == 80
   // Everyone is here once, in the place where they're looked up.
@@ -48,6 +50,7 @@ pub fn Game.new() -> Game {
 }
 
 pub fn Game.month(self) -> Month { calendar.month_of(@day) }
+pub fn Game.quarter(self) -> Quarter { calendar.quarter_of(@day) }
 pub fn Game.year(self) -> Int { calendar.year_of(@month()) }
 pub fn Game.walker(self, person: Person) -> read Walker { @walkers[Int(person)] }
 pub fn Game.stick_on(self) -> StickOn { market.nicks_stick_on(@year()) }
@@ -85,7 +88,51 @@ pub fn Game.votes_for(self, option: Choice) -> Size {
   @walkers.count(walker => @leaning_of(walker.person) == option)
 }
 
-pub type Move = order(Order) | buy_leather(Lot) | buy_tool(Tool) | pick_grade(Person, Grade)
+pub fn Game.buyer(self) -> Buyer { commissions.buyer_of(@quarter()) }
+
+pub fn Game.standing(self, grade: Grade) -> Size {
+  @walkers.count(walker => walker.sole.is_at_least(grade))
+}
+
+// Something that a commission needs, and how much of it you have.
+pub type Lack = standing(have: Int) | tool(Tool) | leather(have: Int)
+
+pub fn Game.lacks_for(self, buyer: Buyer) -> List<Lack> {
+  var lacks = List<Lack>()
+  standing = @standing(buyer.grade)
+  if standing < buyer.standing { lacks.push(:standing(standing)) }
+  if shop.tool_for(buyer.grade) is some(tool) and not @shop.tools.has(tool) {
+    lacks.push(:tool(tool))
+  }
+
+  if @shop.leather < buyer.leather { lacks.push(:leather(@shop.leather)) }
+  lacks
+}
+
+// Where a quarter's commission stands, whatever you may lack for it.
+pub type Status = on_offer | under_way(Commission) | too_late | shop_shut
+
+// This is for the present quarter, or a later one.
+pub fn Game.status_of(self, quarter: Quarter) -> Status {
+  if @commissions.current is some(commission) and commission.quarter() == quarter {
+    return :under_way(commission)
+  }
+
+  due = calendar.closing_day(quarter)
+  if @fate != :trading or due > last_day { return :shop_shut }
+  if @day < due { :on_offer } else { :too_late }
+}
+
+pub fn Game.can_accept(self) -> Bool {
+  @status_of(@quarter()) == :on_offer and @lacks_for(@buyer()).is_empty()
+}
+
+pub type Move =
+  | order(Order)
+  | buy_leather(Lot)
+  | buy_tool(Tool)
+  | pick_grade(Person, Grade)
+  | accept_commission
 
 spec fn Game.may_fit(self, grade: Grade) -> Bool { @fate == :trading and @shop.can_make(grade) }
 
@@ -156,6 +203,8 @@ pub fn Game.play(edit self, move: Move) {
       @shop.bought(old @shop, lot.pieces, [], lot.price(@month()))
     :buy_tool(tool) if tool.price <= till and not old @shop.tools.has(tool) =>
       @shop.bought(old @shop, 0, [tool], tool.price)
+    :accept_commission if (old self).can_accept() =>
+      @shop.bought(old @shop, -@buyer().leather, [], 0)
     else => @shop == old @shop
   }
 
@@ -168,6 +217,10 @@ pub fn Game.play(edit self, move: Move) {
     :pick_grade(person, grade) => {
       edit walker = @walkers[Int(person)]
       if walker.ticket?.stage is some(:waiting(_)) { walker.set_stage(:waiting(grade)) }
+    }
+    :accept_commission => if @can_accept() {
+      @shop.leather -= @buyer().leather
+      @commissions.accept(@day)
     }
   }
 }

@@ -65,3 +65,13 @@ pub fn adopt(edit game: Game, plan: Plan) {
     game.play(:order(:fit(:promise, gait, plan.promise_grades[Int(gait)])))
   }
 }
+
+// 1 April, Year 2, after a year of stitched repairs, with a bale just bought.
+pub fn stitched_start() -> Game {
+  var game = game_with([:order(:rush_leather(true)), :order(:charge(26))])
+  pass_days(edit game, 183)
+  game.play(:order(:charge(42)))
+  pass_days(edit game, 182)
+  game.play(:buy_leather(:bale))
+  game
+}

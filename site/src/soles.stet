@@ -53,6 +53,10 @@ pub fn Sole.steps_left(self) -> Int { @make.life() - @walked }
 pub fn Sole.is_worn_through(self) -> Bool { @steps_left() == 0 }
 pub fn Sole.is_yours(self) -> Bool { @make is :yours(_) }
 
+pub fn Sole.is_at_least(self, grade: Grade) -> Bool {
+  @make is :yours(fitted) and Int(fitted) >= Int(grade)
+}
+
 // This rounds up, so that only a sole with a hole in it has 0% left.
 pub fn Sole.percent_left(self) -> Int { (@steps_left() * 100).ceil_div(@make.life()) }
 
