@@ -11,6 +11,7 @@ pub type Expense = leather | tools | rent
 pub data Page {
   jobs: Int = 0,
   fees: Int = 0,
+  commissions: Int = 0,
   leather: Int = 0,
   tools: Int = 0,
   rent: Int = 0,
@@ -20,23 +21,25 @@ pub data Page {
 
 pub Page is fields.Fields
 
-// These four are for the claims. They're also run on a saved game as it's read, so they add up in
+// These five are for the claims. They're also run on a saved game as it's read, so they add up in
 // an i128, which no page can overflow.
 fn taken(page: Page) -> i128 { i128(page.jobs) + page.fees }
-fn gained(page: Page) -> i128 { taken(page) - (i128(page.leather) + page.tools + page.rent) }
+fn gained(page: Page) -> i128 { taken(page) + page.commissions - (i128(page.leather) + page.tools + page.rent) }
 fn all_taken(pages: [Page]) -> i128 { pages.sum(taken) }
 fn all_gained(pages: [Page]) -> i128 { pages.sum(gained) }
+fn all_commissions(pages: [Page]) -> i128 { pages.sum(page => i128(page.commissions)) }
 
 pub fn Page.profit(self) -> Int {
   claim result == gained(self)
 
-  @jobs + @fees - @leather - @tools - @rent
+  @jobs + @fees + @commissions - @leather - @tools - @rent
 }
 
 pub fn total(pages: [Page]) -> Page {
   Page {
     jobs: pages.sum(page => page.jobs),
     fees: pages.sum(page => page.fees),
+    commissions: pages.sum(page => page.commissions),
     leather: pages.sum(page => page.leather),
     tools: pages.sum(page => page.tools),
     rent: pages.sum(page => page.rent),
@@ -59,7 +62,9 @@ pub fn Books.pages(self) -> List<Page> { @past + [@current] }
 
 pub fn Books.takings(self) -> i128 { all_taken(@past) + taken(@current) }
 
-pub spec fn Books.spent(self) -> Int { opening_cash + @takings() - @cash }
+pub fn Books.commission_pay(self) -> i128 { all_commissions(@past) + @current.commissions }
+
+pub spec fn Books.spent(self) -> Int { opening_cash + @takings() + @commission_pay() - @cash }
 
 pub fn Books.record(edit self, deed: Deed) {
   claim @takings() == old @takings() + deed.payment()
@@ -80,6 +85,11 @@ pub fn Books.record_all(edit self, deeds: [Deed]) {
   claim @takings() == old @takings() + deeds.sum(deed => deed.payment())
 
   for deed in deeds { @record(deed) }
+}
+
+pub fn Books.record_commission(edit self, pay: Count) {
+  @cash += pay
+  @current.commissions += pay
 }
 
 pub fn Books.pay(edit self, expense: Expense, amount: Count) {

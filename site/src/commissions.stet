@@ -23,11 +23,61 @@ pub fn Commission.quarter(self) -> Quarter { calendar.quarter_of(@accepted) }
 pub fn Commission.buyer(self) -> Buyer { buyer_of(@quarter()) }
 pub fn Commission.due(self) -> Day { calendar.closing_day(@quarter()) }
 
-pub type Commissions { pub readonly current: Commission? = none }
+pub fn Commission.hours_left(self) -> Int { @buyer().pairs * @buyer().hours - @hours_done }
+pub fn Commission.pairs_made(self) -> Count { @hours_done / @buyer().hours }
+
+// Hours carry over from one pair to the next.
+pub fn Commission.work(edit self, hours: Count) { @hours_done += min(hours, @hours_left()) }
+
+pub fn Commission.is_over_on(self, day: Day) -> Bool { @hours_left() == 0 or day >= @due() }
+
+// A commission as it stood on the day that it ended.
+pub data Outcome { commission: Commission, day: Day }
+
+pub type End = finished | missed
+
+pub fn Outcome.end(self) -> End {
+  if @commission.hours_left() == 0 { :finished } else { :missed }
+}
+
+pub fn Outcome.pay(self) -> Count {
+  full_price = @commission.pairs_made() * @commission.buyer().price
+  if @end() == :finished { full_price } else { full_price / 2 }
+}
+
+pub type Commissions {
+  pub readonly current: Commission? = none,
+  pub readonly past: List<Outcome> = [],
+}
 
 pub fn Commissions.new() -> Commissions { Commissions {} }
 
+pub fn Commissions.outcome_of(self, quarter: Quarter) -> Outcome? {
+  @past.first_where(outcome => outcome.commission.quarter() == quarter)
+}
+
+// A buyer whom you let down offers nothing the next year.
+pub fn Commissions.is_withheld(self, quarter: Quarter) -> Bool {
+  @past.any(outcome => outcome.commission.quarter() + 4 == quarter and outcome.end() == :missed)
+}
+
 pub fn Commissions.accept(edit self, today: Day) { @current = Commission { accepted: today } }
 
+// Gives today's spare hours to the commission that's under way. Returns its pay, if that falls due.
+pub fn Commissions.pass_day(edit self, today: Day, hours: Count) -> Count {
+  var commission = @current else return 0
+  commission.work(hours)
+  if not commission.is_over_on(today) {
+    @current = commission
+    return 0
+  }
+
+  outcome = Outcome { commission, day: today }
+  @current = none
+  @past.push(outcome)
+  outcome.pay()
+}
+
 pub Commission is Json
+pub Outcome is Json
 pub Commissions is Json

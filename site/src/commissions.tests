@@ -1,5 +1,6 @@
-import ./game { Game }
-import ./helpers { game_with, pass_days, stitched_start }
+import ./books
+import ./game { Game, Move }
+import ./helpers { game_with, heirloom_start, pass_days, pass_to, stitched_start }
 
 test "each quarter has its buyer, the same every year, and is due on its last day" {
   year = each(0, 1, 9)
@@ -52,4 +53,94 @@ test "standing counts your soles of the grade or better, worn through or not" {
   counts = Grade.all.map(grade => town.walkers.count(walker => walker.sole.make == :yours(grade)))
   expect counts[1] > 0 and counts[2] > 0 and counts[3] > 0
   for i, grade in Grade.all { expect town.standing(grade) == counts[i..].sum() }
+}
+
+fn till(town: Game) -> Int { town.shop.books.cash }
+
+// The last commission's final day, how it ended, its pairs and its pay.
+fn last_outcome(town: Game) -> (Text, End, Int, Int)? {
+  outcome = try town.commissions.past.last()
+  (calendar.date_text(outcome.day), outcome.end(), outcome.commission.pairs_made(), outcome.pay())
+}
+
+test "it's paid in full on the day that the last pair is finished, and the repairs are the same" {
+  var town = stitched_start()
+  town.play(:buy_tool(:lamp))
+  var declined = copy town
+  town.play(:accept_commission)
+  pass_to(edit town, "15 June, Year 2")
+  expect till(town) == 1_195 and town.commissions.current?.pairs_made() == 29
+  town.pass_day()
+  expect till(town) == 1_675 and town.commissions.current is none
+
+  var stocked = copy town
+  stocked.play(:buy_leather(:bale))
+  expect stocked.lacks_for(:school) == [] and not stocked.can_accept()
+
+  pass_to(edit town, "30 June, Year 2")
+  pass_to(edit declined, "30 June, Year 2")
+  for (game, cash, leather) in [(town, 1_741, 6), (declined, 1_261, 96)] {
+    expect (till(game), game.shop.leather) == (cash, leather)
+    expect books.total(game.shop.books.pages()).repairs == 109
+  }
+}
+
+test "the due day's work counts, and a day too few halves the price" {
+  for (accepted, end, pairs, pay, cash) in [
+    ("17 April, Year 2", End.finished, 30, 480, 1_741),
+    ("18 April, Year 2", End.missed, 29, 232, 1_493),
+  ] {
+    var town = stitched_start()
+    town.play(:buy_tool(:lamp))
+    pass_to(edit town, accepted)
+    town.play(:accept_commission)
+    pass_to(edit town, "30 June, Year 2")
+    expect last_outcome(town) == ("30 June, Year 2", end, pairs, pay)
+    expect till(town) == cash
+  }
+}
+
+test "a buyer who was let down skips the next year, and returns the year after" {
+  var town = stitched_start()
+  town.play(:accept_commission)
+  pass_to(edit town, "30 June, Year 2")
+  expect last_outcome(town) == ("30 June, Year 2", :missed, 22, 176) and till(town) == 1_497
+  expect [5, 6, 7, 9].all(quarter => town.status_of(quarter) == :on_offer)
+
+  pass_to(edit town, "1 April, Year 3")
+  town.play(:buy_leather(:bale))
+  expect town.lacks_for(:school) == [] and town.status_of(8) == :withheld and not town.can_accept()
+  pass_to(edit town, "1 April, Year 4")
+  expect town.status_of(12) == :on_offer
+}
+
+test "a tool that's bought midway speeds the rest" {
+  var town = stitched_start()
+  town.play(:accept_commission)
+  pass_to(edit town, "1 May, Year 2")
+  expect town.commissions.current?.pairs_made() == 6
+  town.play(:buy_tool(:treadle))
+  pass_to(edit town, "12 June, Year 2")
+  expect last_outcome(town) == ("12 June, Year 2", :finished, 30, 480)
+}
+
+test "a drought of heirlooms has room for the quarry, the railway and nearly the guides" {
+  var town = heirloom_start()
+  for move in [Move.buy_tool(:lamp), :buy_tool(:treadle), :buy_leather(:bale), :accept_commission] {
+    town.play(move)
+  }
+
+  pass_to(edit town, "1 October, Year 2")
+  expect last_outcome(town) == ("16 September, Year 2", :finished, 29, 696)
+  town.play(:buy_leather(:bale))
+  expect town.standing(:heirloom) == 57
+  expect town.lacks_for(:railway) == [:tool(:awl)] and not town.can_accept()
+
+  for move in [Move.buy_tool(:awl), :accept_commission] { town.play(move) }
+  pass_to(edit town, "1 January, Year 2")
+  expect last_outcome(town) == ("26 December, Year 2", :finished, 26, 1_040)
+
+  for move in [Move.buy_leather(:bale), :buy_leather(:side), :accept_commission] { town.play(move) }
+  pass_to(edit town, "31 March, Year 2")
+  expect last_outcome(town) == ("31 March, Year 2", :missed, 21, 672) and till(town) == 1_543
 }

@@ -6,7 +6,7 @@ import ./bench_laws {
 }
 import ./calendar { Day, Month, Quarter }
 import ./choice { Choice, Count, Memory, Price, Quote }
-import ./commissions { Buyer, Commission, Commissions }
+import ./commissions { Buyer, Commission, Commissions, Outcome }
 import ./folk { Gait, Person }
 import ./laws { had_a_fair_day, had_a_fair_morning, prices_on_show, was_at_most_mended }
 import ./market { Lot }
@@ -37,6 +37,8 @@ pub type Game {
   pub readonly nicks_price: Price,
   pub readonly diary: List<Entry> = [],
   pub readonly commissions: Commissions = Commissions(),
+  // Whether today was a clear day, on which no town pair got any work.
+  pub readonly was_clear: Bool = false,
 }
   claim @walkers.size == 80
   // Everyone is here once, in the place where they're looked up.
@@ -110,7 +112,7 @@ pub fn Game.lacks_for(self, buyer: Buyer) -> List<Lack> {
 }
 
 // Where a quarter's commission stands, whatever you may lack for it.
-pub type Status = on_offer | under_way(Commission) | too_late | shop_shut
+pub type Status = on_offer | under_way(Commission) | over(Outcome) | withheld | too_late | shop_shut
 
 // This is for the present quarter, or a later one.
 pub fn Game.status_of(self, quarter: Quarter) -> Status {
@@ -118,8 +120,11 @@ pub fn Game.status_of(self, quarter: Quarter) -> Status {
     return :under_way(commission)
   }
 
+  if @commissions.outcome_of(quarter) is some(outcome) { return :over(outcome) }
+
   due = calendar.closing_day(quarter)
   if @fate != :trading or due > last_day { return :shop_shut }
+  if @commissions.is_withheld(quarter) { return :withheld }
   if @day < due { :on_offer } else { :too_late }
 }
 
@@ -296,6 +301,7 @@ pub fn Game.pass_day(edit self) {
   proof bench_laws.no_work_is_done_before_noon(old @walkers, noon, @walkers, @orders, @shop.tools)
   prove @cut_leather_once(old self, 0)
 
+  @work_on_commission()
   if calendar.day_of_month(@day + 1) == 1 { @close_month() }
 
   oldest = @day - diary_days
@@ -378,6 +384,13 @@ fn Game.work_the_bench(edit self) {
       hours -= spent
     }
   }
+
+  @was_clear = hours == @shop.hours_a_day()
+}
+
+fn Game.work_on_commission(edit self) {
+  pay = @commissions.pass_day(@day, if @was_clear { @shop.hours_a_day() } else { 0 })
+  @shop.books.record_commission(pay)
 }
 
 // A promised repair is never held up, since its leather is always rushed.

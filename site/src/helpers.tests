@@ -1,3 +1,4 @@
+import ./calendar
 import ./folk { Gait }
 import ./game { Game, Move }
 import ./orders { Deal, Tag }
@@ -73,5 +74,20 @@ pub fn stitched_start() -> Game {
   game.play(:order(:charge(42)))
   pass_days(edit game, 182)
   game.play(:buy_leather(:bale))
+  game
+}
+
+// Passes days until the date reads like this, as in "16 June, Year 2".
+pub fn pass_to(edit game: Game, date: Str) {
+  while calendar.date_text(game.day) != date {
+    expect game.fate == :trading
+    game.pass_day()
+  }
+}
+
+// 1 July, Year 2, after fitting heirlooms under promise from the first day.
+pub fn heirloom_start() -> Game {
+  var game = game_with(promises_only + [:buy_tool(:press)] + fitting(:promise, :heirloom))
+  pass_to(edit game, "1 July, Year 2")
   game
 }

@@ -56,10 +56,16 @@ fn years(pages: [Page]) -> List<Year> {
 
 view Ledger() {
   live columns = [
-    column("year", "Year"), column("page.repairs", "Repairs"),
-    column("page.walkouts", "Walked out"), column("page.jobs", "Jobs"),
-    column("page.fees", "Promises"), column("page.leather", "Leather"),
-    column("page.tools", "Tools"), column("page.rent", "Rent"), column("profit", "Profit"),
+    column("year", "Year"),
+    column("page.repairs", "Repairs"),
+    column("page.walkouts", "Walked out"),
+    column("page.jobs", "Jobs"),
+    column("page.fees", "Promises"),
+    column("page.commissions", "Commissions"),
+    column("page.leather", "Leather"),
+    column("page.tools", "Tools"),
+    column("page.rent", "Rent"),
+    column("profit", "Profit"),
   ]
   live table =
     data_table.table(years(session.town.shop.books.pages()), row => "{row.year}", @columns)
@@ -69,6 +75,7 @@ view Ledger() {
       match field {
         "page.jobs" => "{dollars(row.page.jobs)}"
         "page.fees" => "{dollars(row.page.fees)}"
+        "page.commissions" => "{dollars(row.page.commissions)}"
         "page.leather" => "{dollars(-row.page.leather)}"
         "page.tools" => "{dollars(-row.page.tools)}"
         "page.rent" => "{dollars(-row.page.rent)}"

@@ -1,4 +1,6 @@
+import json
 import test_tabs { css, open_tab }
+import ./helpers
 
 with test_tabs
 
@@ -16,8 +18,23 @@ test "the ledger has each sum under its own heading, and they come to the till" 
   // Mabel pays for her job, and Ines and Emil sign for $50 and $30.
   tab.click("Next customer")
   expect tab.texts(css(".records tbody td"))
-    == ["1", "1", "0", "$18", "$80", "−$136", "−$60", "$0", "−$98"]
+    == ["1", "1", "0", "$18", "$80", "$0", "−$136", "−$60", "$0", "−$98"]
   expect tab.texts(css("#till")) == ["$202"]
+}
+
+test "a commission's pay has its own heading, and its pairs aren't repairs" {
+  var town = helpers.stitched_start()
+  town.play(:buy_tool(:lamp))
+  town.play(:accept_commission)
+  helpers.pass_days(edit town, 90)
+  tab = open_tab("/")
+  tab.store(:unsent, "lease", `{"town":` + json.encode(town) + "}")
+  tab.click("Ledger")
+  expect tab.texts(css(".records th"))[5] == "Commissions"
+
+  // The second year has had 19 repairs at $42, the bale, the lamp and three months' rent.
+  expect tab.texts(css(".records tbody td"))[10..]
+    == ["2", "19", "0", "$798", "$0", "$480", "−$429", "−$60", "−$180", "$609"]
 }
 
 test "the thirteenth month begins the second year" {
