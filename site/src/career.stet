@@ -2,6 +2,7 @@
 import json { Json }
 import ./books
 import ./calendar { days_a_year }
+import ./commissions { Outcome }
 import ./game { Game }
 import ./shop { Tool }
 
@@ -48,14 +49,21 @@ pub fn abandoned_pairs(town: Game) -> Size {
 // The next cobbler is paid Nick's price for each, whether or not you'd begun it.
 pub fn owed_for_pairs(town: Game) -> Int { abandoned_pairs(town) * town.nicks_price }
 
+// A commission that an eviction cut short is paid for too late to reach the till.
+pub fn unfinished_commission(town: Game) -> Outcome? {
+  town.commissions.past.first_where(outcome => outcome.end() == :cut_short)
+}
+
+fn due_from_buyer(town: Game) -> Int { unfinished_commission(town)?.pay() else 0 }
+
 pub fn fortune(town: Game) -> Int {
   // Once the shop has shut, every pair in it with a bill of $0 is paid for, and no other.
   claim if town.fate != :trading {
-    town.shop.books.cash - owed_for_promises(town) - result
+    town.shop.books.cash + due_from_buyer(town) - owed_for_promises(town) - result
       == town.nicks_price * town.walkers.count(walker => walker.ticket?.price == 0)
   }
 
-  town.shop.books.cash - owed_for_promises(town) - owed_for_pairs(town)
+  town.shop.books.cash + due_from_buyer(town) - owed_for_promises(town) - owed_for_pairs(town)
 }
 
 pub table Rank | title: Str                      | least: Int {
@@ -64,6 +72,7 @@ pub table Rank | title: Str                      | least: Int {
   sound        | "On a sound footing"            | 8_000
   well_heeled  | "Well heeled"                   | 14_000
   legend       | "The life and sole of the town" | 20_000
+  appointed    | "Bootmaker by appointment"      | 27_000
 }
 
 pub fn rank_of(amount: Int) -> Rank {

@@ -93,6 +93,7 @@ test "heirlooms for all win the medals for being too good" {
 
 expect rank_of(-200) == :down_at_heel
 expect rank_of(19_999) == :well_heeled and rank_of(20_000) == :legend
+expect rank_of(26_999) == :legend and rank_of(27_000).title == "Bootmaker by appointment"
 
 test "a month with the door shut and 35 on your soles isn't too good by half" {
   var town = game_with([:order(:rush_leather(true))])

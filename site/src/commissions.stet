@@ -34,10 +34,12 @@ pub fn Commission.is_over_on(self, day: Day) -> Bool { @hours_left() == 0 or day
 // A commission as it stood on the day that it ended.
 pub data Outcome { commission: Commission, day: Day }
 
-pub type End = finished | missed
+// Only an eviction cuts one short.
+pub type End = finished | missed | cut_short
 
 pub fn Outcome.end(self) -> End {
-  if @commission.hours_left() == 0 { :finished } else { :missed }
+  if @commission.hours_left() == 0 { return :finished }
+  if @day >= @commission.due() { :missed } else { :cut_short }
 }
 
 pub fn Outcome.pay(self) -> Count {
@@ -76,6 +78,10 @@ pub fn Commissions.pass_day(edit self, today: Day, hours: Count) -> Count {
   @current = none
   @past.push(outcome)
   outcome.pay()
+}
+
+pub fn Commissions.cut_short(edit self, today: Day) {
+  if @current.take() is some(commission) { @past.push(Outcome { commission, day: today }) }
 }
 
 pub Commission is Json

@@ -1,6 +1,7 @@
 import ./books
+import ./career
 import ./game { Game, Move }
-import ./helpers { game_with, heirloom_start, pass_days, pass_to, stitched_start }
+import ./helpers { fitting, game_with, heirloom_start, pass_days, pass_to, stitched_start }
 
 test "each quarter has its buyer, the same every year, and is due on its last day" {
   year = each(0, 1, 9)
@@ -143,4 +144,25 @@ test "a drought of heirlooms has room for the quarry, the railway and nearly the
   for move in [Move.buy_leather(:bale), :buy_leather(:side), :accept_commission] { town.play(move) }
   pass_to(edit town, "31 March, Year 2")
   expect last_outcome(town) == ("31 March, Year 2", :missed, 21, 672) and till(town) == 1_543
+}
+
+test "on the lease's last day, it's paid for before the rent and the reckoning" {
+  var town = heirloom_start()
+
+  // Promises alone would leave only 47 on heirlooms by then.
+  pass_days(edit town, 3_000 - town.day)
+  for move in fitting(:job, :heirloom) { town.play(move) }
+  town.play(:order(:take_jobs(true)))
+  town.play(:order(:rush_leather(true)))
+  pass_to(edit town, "1 January, Year 10")
+  for move in [Move.buy_leather(:bale), :buy_leather(:side), :accept_commission] { town.play(move) }
+  expect town.status_of(40) == :shop_shut
+  pass_to(edit town, "30 March, Year 10")
+  eve = till(town)
+  town.pass_day()
+
+  (date, end, pairs, pay) = last_outcome(town) else panic("it hasn't ended")
+  expect (town.fate, date, end) == (:retired, "31 March, Year 10", :missed)
+  expect pairs > 0 and pay == pairs * 32 and till(town) == eve + pay - 60
+  expect career.unfinished_commission(town) is none
 }

@@ -48,6 +48,12 @@ pub view Ending() {
         "You left {@pairs.with_noun("promised pair", "promised pairs")} unmended, which took {dollars(career.owed_for_pairs(session.town))} off your fortune to pay the next cobbler."
       </p>
     }
+    if career.unfinished_commission(session.town) is some(outcome) {
+      commission = outcome.commission
+      <p class="hint">
+        "You'd made {commission.pairs_made()} of {commission.buyer().pairs} pairs for {commission.buyer().label.lower_ascii()}, which added {dollars(outcome.pay())} to your fortune, at half price."
+      </p>
+    }
     if session.best_fortune is some(best) {
       <p id="best">
         if best == @fortune { "That's your best yet." } else { "Your best is {dollars(best)}." }

@@ -95,3 +95,20 @@ test "a pair whose promise has ended is paid for too, and a saved best stays as 
     "Your best is $380.",
   ]
 }
+
+test "a commission that's unfinished at an eviction adds half price to the fortune, not the till" {
+  var town = helpers.stitched_start()
+  town.play(:accept_commission)
+  town.play(:buy_tool(:press))
+  town.play(:buy_tool(:treadle))
+  town.play(:order(:charge(1)))
+  helpers.pass_to(edit town, "30 May, Year 2")
+  tab = open_tab("/")
+  tab.store(:unsent, "lease", `{"town":` + json.encode(town) + "}")
+  tab.click("Next customer")
+  expect tab.texts(css("#date, #till, dialog h2")) == ["31 May, Year 2", "−$377", "Given the boot"]
+  expect tab.texts(css("dialog dd"))[0] == "−$249"
+  expect tab.texts(css("dialog .hint")) == [
+    "You'd made 16 of 30 pairs for the school, which added $128 to your fortune, at half price.",
+  ]
+}

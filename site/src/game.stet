@@ -320,6 +320,7 @@ fn Game.close_month(edit self) {
   @shop.books.pay(:rent, rent)
   if @shop.books.cash < -debt_limit {
     @fate = :evicted
+    @commissions.cut_short(@day)
   } else if @day >= last_day {
     @fate = :retired
   }

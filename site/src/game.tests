@@ -1,5 +1,6 @@
 import ./books { Page }
-import ./helpers { Plan, adopt, fitting, game_with, pass_days }
+import ./career
+import ./helpers { Plan, adopt, fitting, game_with, pass_days, pass_to, stitched_start }
 
 test "the mail carrier is the first customer, and the bench serves people in turn" {
   var game = Game()
@@ -171,5 +172,18 @@ test "people choose as the page said last night, unless a price, a sole or a wai
         expect chosen == eve.leaning_of(before.person)
       }
     }
+  }
+}
+
+test "a commission's half price comes before the rent, and isn't paid again if that evicts you" {
+  for (debt, fate) in [(300, Fate.trading), (301, Fate.evicted)] {
+    var game = stitched_start()
+    game.play(:accept_commission)
+    pass_to(edit game, "29 June, Year 2")
+
+    // The due day will bring $176 from the school, and take $60 in rent.
+    game.shop.books.pay(:tools, game.shop.books.cash + 176 - 60 + debt)
+    game.pass_day()
+    expect (game.fate, game.shop.books.cash, career.fortune(game)) == (fate, -debt, -debt)
   }
 }
