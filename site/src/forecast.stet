@@ -1,6 +1,7 @@
 // What's coming: the day on which each sole will wear through, and the trade that will follow.
 import ./books { Page }
 import ./calendar { Day, Month }
+import ./commissions { Commission, Outcome }
 import ./folk { Person }
 import ./game { Game }
 import ./soles { Grade, Make }
@@ -50,8 +51,9 @@ fn first_month(town: Game) -> Month {
   (town.month() - months_behind).clamp(0, lease_months - months_shown)
 }
 
-// The books as they'll stand at the end of the chart, or at the eviction if that comes first.
-pub data Outlook { pages: List<Page>, eviction: Day?, assumes_bundles: Bool }
+// The books as they'll stand at the end of the chart, or at the eviction if that comes first, and
+// the days until then on which no town pair will get any work.
+pub data Outlook { pages: List<Page>, clear_days: List<Day>, eviction: Day?, assumes_bundles: Bool }
 
 // With rushing ticked or jobs off, the shop can run on a bare shelf. Otherwise its work would stop.
 fn needs_bundles(town: Game) -> Bool { town.orders.takes_jobs and not town.orders.rushes_leather }
@@ -67,13 +69,16 @@ pub fn look_ahead(take town: Game) -> Outlook {
   end = calendar.first_day(first_month(town) + months_shown) - 1
   assumes_bundles = needs_bundles(town)
   if assumes_bundles { town.play(:order(:rush_leather(true))) }
+  var clear_days = List<Day>()
   while town.day < end and town.fate == :trading {
     if assumes_bundles and is_shelf_short(town) { town.play(:buy_leather(:bundle)) }
     town.pass_day()
+    if town.was_clear { clear_days.push(town.day) }
   }
 
   Outlook {
     pages: town.shop.books.pages(),
+    clear_days,
     eviction: if town.fate == :evicted { town.day } else { none },
     assumes_bundles,
   }
@@ -87,6 +92,26 @@ pub fn Outlook.warning(self) -> Text? {
   }
 
   "{premise}, you'll be evicted on {calendar.date_text(try @eviction)}."
+}
+
+// How this quarter's commission will end. One that's on offer is taken to be accepted today,
+// whatever you lack for it.
+pub fn prospect(town: Game, outlook: Outlook) -> Outcome? {
+  var commission = match town.status_of(town.quarter()) {
+    :on_offer => Commission { accepted: town.day }
+    :under_way(begun) => begun
+    else => return none
+  }
+
+  last = min(commission.due(), outlook.eviction else commission.due())
+
+  // The outlook may have been worked out some days ago.
+  for day in outlook.clear_days.filter(day => town.day < day <= last) {
+    commission.work(town.shop.hours_a_day())
+    if commission.is_over_on(day) { return Outcome { commission, day } }
+  }
+
+  Outcome { commission, day: last }
 }
 
 // The twelve months that begin with `from`, added up.

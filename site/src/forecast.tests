@@ -1,5 +1,6 @@
+import ./commissions { End }
 import ./game { Move }
-import ./helpers { Plan, adopt, fitting, game_with, mixed_plan, pass_days }
+import ./helpers { Plan, adopt, fitting, game_with, mixed_plan, pass_days, pass_to, stitched_start }
 import ./market { Lot }
 
 test "every sole wears through on the very day forecast" (moves: List<Move>, days: u8) {
@@ -179,4 +180,49 @@ test "a drought takes three quiet months, and a boom only one busy one" {
   expect spells(months).map(spell => (spell.trade, spell.from, spell.to))
     == [(:boom, 0, 0), (:drought, 5, 7), (:boom, 8, 9)]
   expect spells([]) == []
+}
+
+// The last day, the ending, the pairs and the pay that are foreseen for this quarter's commission.
+fn foreseen(town: Game) -> (Text, End, Int, Int)? {
+  outcome = try prospect(town, look_ahead(town))
+  (calendar.date_text(outcome.day), outcome.end(), outcome.commission.pairs_made(), outcome.pay())
+}
+
+test "a commission's prospect goes by the clear days and today's tools, accepted or not" {
+  expect foreseen(Game()) == ("30 June, Year 1", :missed, 4, 32)
+
+  var town = stitched_start()
+  expect foreseen(town) == ("30 June, Year 2", :missed, 22, 176)
+  town.play(:accept_commission)
+  pass_to(edit town, "1 May, Year 2")
+  expect foreseen(town) == ("30 June, Year 2", :missed, 22, 176)
+  town.play(:buy_tool(:treadle))
+  expect foreseen(town) == ("12 June, Year 2", :finished, 30, 480)
+  pass_to(edit town, "12 June, Year 2")
+  expect foreseen(town) is none
+}
+
+test "an eviction cuts the prospect short" {
+  var town = stitched_start()
+  for move in [Move.accept_commission, :buy_tool(:press), :buy_tool(:treadle), :order(:charge(1))] {
+    town.play(move)
+  }
+
+  expect look_ahead(town).eviction.map(calendar.date_text) == "31 May, Year 2"
+  expect foreseen(town) == ("31 May, Year 2", :cut_short, 16, 128)
+}
+
+test "a commission's pay puts off the eviction that's foreseen, and its takings stay the town's" {
+  var town = stitched_start()
+  town.play(:buy_tool(:lamp))
+  town.play(:order(:take_jobs(false)))
+  declined = look_ahead(town)
+  town.play(:accept_commission)
+  accepted = look_ahead(town)
+
+  // With no trade, $480 is eight months' rent.
+  expect calendar.month_of(accepted.eviction else 0)
+    == calendar.month_of(declined.eviction else 0) + 8
+  (year, plain_year) = (accepted.year_from(12), declined.year_from(12))
+  expect year == Page { ..plain_year, commissions: 480 }
 }

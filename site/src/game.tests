@@ -1,6 +1,9 @@
 import ./books { Page }
 import ./career
-import ./helpers { Plan, adopt, fitting, game_with, pass_days, pass_to, stitched_start }
+import ./forecast
+import ./helpers {
+  Plan, adopt, fitting, game_with, pass_days, pass_to, promises_only, stitched_start,
+}
 
 test "the mail carrier is the first customer, and the bench serves people in turn" {
   var game = Game()
@@ -185,5 +188,76 @@ test "a commission's half price comes before the rent, and isn't paid again if t
     game.shop.books.pay(:tools, game.shop.books.cash + 176 - 60 + debt)
     game.pass_day()
     expect (game.fate, game.shop.books.cash, career.fortune(game)) == (fate, -debt, -debt)
+  }
+}
+
+type EarlyQuarter = Int where 4 <= it < 12
+
+// Even the shortest quarter's commission can be accepted on each of these.
+type DayOfQuarter = Int where 0 <= it < 89
+
+table Means  | till: Int | spare_leather: Size {
+  ample      | 1_000     | 100
+  bare_shelf | 300       | 0
+  in_debt    | -150      | 7
+  ruined     | -290      | 0
+}
+
+data Opening { quarter: EarlyQuarter, day: DayOfQuarter, plan: Plan, means: Means }
+
+// A town on heirlooms that has just taken up the plan, and lacks nothing for the commission.
+fn Opening.town(self) -> Game {
+  var game = game_with(promises_only + [:buy_tool(:press)] + fitting(:promise, :heirloom))
+  pass_days(edit game, calendar.opening_day(@quarter) + @day)
+  game.play(:buy_tool(:awl))
+  adopt(edit game, @plan)
+  game.shop.leather = game.buyer().leather + @means.spare_leather
+  game.shop.books.pay(:tools, max(0, game.shop.books.cash - @means.till))
+  expect game.can_accept()
+  game
+}
+
+test "with rushing ticked or jobs off, a commission ends as foreseen if you touch nothing" (
+  opening: Opening,
+  rushes: Bool,
+) {
+  set_time_limit(2m)
+  var game = opening.town()
+  game.play(:order(:rush_leather(rushes or opening.plan.offer != :promises)))
+  game.play(:accept_commission)
+
+  // The page keeps an outlook for up to a month, so the first one has to serve on each later day.
+  outlook = forecast.look_ahead(game)
+  foretold = forecast.prospect(game, outlook)
+  while game.commissions.current is not none {
+    expect forecast.prospect(game, outlook) == foretold
+    game.pass_day()
+  }
+
+  expect foretold is not none and game.commissions.past.last() == foretold
+}
+
+test "the town fares just as it would if the commission's leather had been thrown away" (
+  opening: Opening,
+  rushes: Bool,
+) {
+  set_time_limit(2m)
+  var game = opening.town()
+  game.play(:order(:rush_leather(rushes)))
+  var twin = copy game
+  twin.shop.leather -= twin.buyer().leather
+  game.play(:accept_commission)
+  while game.day < calendar.closing_day(opening.quarter) and twin.fate == :trading {
+    game.pass_day()
+    twin.pass_day()
+    expect (game.walkers, game.diary) == (twin.walkers, twin.diary)
+    expect game.shop.leather == twin.shop.leather
+    expect Page { ..game.shop.books.current, commissions: 0 } == twin.shop.books.current
+  }
+
+  // However it ended, it has been paid for once.
+  [outcome] = game.commissions.past else panic("it didn't end once")
+  if game.fate == twin.fate {
+    expect career.fortune(game) == career.fortune(twin) + outcome.pay()
   }
 }
