@@ -75,7 +75,7 @@ test "every tab fits a phone" {
   tab = open_tab("/")
   tab.resize(360, 740)
   tab.click("Next customer")
-  for name in ["Soles", "Prices", "Supplies", "Bench", "Ledger", "Townsfolk"] {
+  for name in ["Soles", "Prices", "Supplies", "Commissions", "Bench", "Ledger", "Townsfolk"] {
     tab.click(test_tabs.role(:tab, name))
     expect not tab.overflows_horizontally(css("html"))
   }

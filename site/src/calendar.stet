@@ -46,6 +46,7 @@ pub fn month_text(month: Month) -> Text { "{name_of(month).label}, Year {year_of
 pub fn day_of_month(day: Day) -> Int { day - first_day(month_of(day)) + 1 }
 
 pub fn date_text(day: Day) -> Text { "{day_of_month(day)} {month_text(month_of(day))}" }
+pub fn day_text(day: Day) -> Text { "{day_of_month(day)} {name_of(month_of(day)).label}" }
 pub fn short_date_text(day: Day) -> Text { "{day_of_month(day)} {name_of(month_of(day)).short()}" }
 
 // A length of time, as roughly as someone would say it.

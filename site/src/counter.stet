@@ -1,6 +1,7 @@
 // The panel where you run the shop.
 import widgets/tabs
 import ./bench_tab { BenchTab }
+import ./commissions_tab { CommissionsTab }
 import ./crispin { Crispin }
 import ./prices_tab { PricesTab }
 import ./session
@@ -12,6 +13,7 @@ table Tab  | label: Str {
   soles    | "Soles"
   prices   | "Prices"
   supplies | "Supplies"
+  commissions | "Commissions"
 }
 
 pub view Counter() {
@@ -35,6 +37,7 @@ pub view Counter() {
           :soles => <SolesTab/>
           :prices => <PricesTab/>
           :supplies => <SuppliesTab/>
+          :commissions => <CommissionsTab/>
         }
       </fieldset>
     </tabs.Panel>

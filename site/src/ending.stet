@@ -49,10 +49,7 @@ pub view Ending() {
       </p>
     }
     if career.unfinished_commission(session.town) is some(outcome) {
-      commission = outcome.commission
-      <p class="hint">
-        "You'd made {commission.pairs_made()} of {commission.buyer().pairs} pairs for {commission.buyer().label.lower_ascii()}, which added {dollars(outcome.pay())} to your fortune, at half price."
-      </p>
+      <p class="hint">{words.outcome_text(outcome)}</p>
     }
     if session.best_fortune is some(best) {
       <p id="best">

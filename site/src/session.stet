@@ -62,6 +62,7 @@ pub var loaded_diary = @saved.value.town.diary
 var settled = @saved.value.town
 
 pub live outlook = forecast.look_ahead(@settled)
+pub live prospect = forecast.prospect(@town, @outlook)
 pub live is_over = @town.fate != :trading
 pub live month = @town.month()
 

@@ -1,4 +1,6 @@
 // How the page writes things.
+import ./calendar
+import ./commissions { Commission, Outcome }
 import ./soles { Make }
 import ./walker { Deed }
 
@@ -28,6 +30,21 @@ pub fn deed_text(deed: Deed) -> Text {
     :walked_out => "gave up waiting, and went to Nick"
     :collected(grade, 0) => "got {grade.name} soles, as promised"
     :collected(grade, price) => "paid {dollars(price)} for {grade.name} soles"
+  }
+}
+
+pub fn pairs_text(commission: Commission) -> Text {
+  "{commission.pairs_made()} of {commission.buyer().pairs} pairs"
+}
+
+pub fn outcome_text(outcome: Outcome) -> Text {
+  buyer = outcome.commission.buyer()
+  (name, date, pay) = (buyer.label.lower_ascii(), calendar.day_text(outcome.day), dollars(outcome.pay()))
+  pairs = pairs_text(outcome.commission)
+  match outcome.end() {
+    :finished => "You finished all {buyer.pairs} pairs for {name} on {date}, and got {pay}."
+    :missed => "You made {pairs} for {name} by {date}, and got {pay}, at half price."
+    :cut_short => "You'd made {pairs} for {name}, which added {pay} to your fortune, at half price."
   }
 }
 
