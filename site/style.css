@@ -56,7 +56,7 @@ h3 { font-size: 1.08rem; }
 }
 
 @media (max-width: 62rem) {
-  .desk { grid-template: "town" "counter" "forecast" "records" / minmax(0, 1fr); padding: 0.5rem; }
+  .desk { grid-template: "town" "forecast" "counter" "records" / minmax(0, 1fr); padding: 0.5rem; reading-flow: grid-rows; }
 }
 
 .heading { align-items: baseline; display: flex; flex-wrap: wrap; gap: 0 0.8rem; justify-content: space-between; }
