@@ -1,9 +1,11 @@
 // What Old Crispin, who had the shop before you, thinks you most need to hear.
+import ./calendar
 import ./folk { Gait }
 import ./forecast { Outlook }
 import ./game { Game }
 import ./market
 import ./orders { Deal, Tag }
+import ./words { dollars }
 
 const days_of_notice = 180
 
@@ -13,6 +15,7 @@ pub table Advice | is_urgent: Bool | text: Str {
   no_leather     | true            | "You're short of leather, and paying customers won't wait for ever."
   in_debt        | true            | "The till is overdrawn. Owe more than $300 once the month's rent is paid, and you're out."
   eviction       | true            | "Look to your prices, your soles and what you pay for leather."
+  commission | false | "See under Commissions whether you'll have the clear days for it."
   bare_shelf     | false           | "The shelf is all but bare, and rushed leather costs double. Stock up under Supplies."
   backlog        | false           | "There's over a week's work on that bench, and people remember a wait. A lamp, a treadle or quicker soles would clear it."
   below_cost     | false           | "Some of your soles have more leather in them than your price pays for. Charge more, or fit less."
@@ -21,9 +24,17 @@ pub table Advice | is_urgent: Bool | text: Str {
   try_promise    | false           | "Quiet, isn't it? By the job, a sole that lasts costs you trade. Under a yearly promise, it saves you work."
 }
 
-// He opens a warning of eviction with the forecast's own words, which give the date.
-pub fn Advice.speech(self, outlook: Outlook) -> Text {
+// He opens a warning of eviction with the forecast's own words, which give the date, and news of a
+// commission with its terms.
+pub fn Advice.speech(self, town: Game, outlook: Outlook) -> Text {
+  if self == :commission { return "{offer_text(town)} {@text}" }
   if self == :eviction and outlook.warning() is some(warning) { "{warning} {@text}" } else { @text }
+}
+
+fn offer_text(town: Game) -> Text {
+  buyer = town.buyer()
+  due = calendar.day_text(calendar.closing_day(town.quarter()))
+  "{buyer.label} would pay {dollars(buyer.pairs * buyer.price)} for {buyer.pairs} pairs of {buyer.grade.name} boots by {due}."
 }
 
 pub fn for_town(town: Game, outlook: Outlook) -> Advice? {
@@ -36,6 +47,7 @@ pub fn for_town(town: Game, outlook: Outlook) -> Advice? {
   if town.is_stalled() { return :no_leather }
   if town.shop.books.cash < 0 { return :in_debt }
   if outlook.eviction is some(day) and day - town.day <= days_of_notice { return :eviction }
+  if town.has_fresh_offer() { return :commission }
   if town.day == 0 { return :welcome }
   if town.shop.leather < 3 { return :bare_shelf }
   if town.hours_of_work() > 7 * town.shop.hours_a_day() { return :backlog }

@@ -1,6 +1,6 @@
 import ./forecast
 import ./game { Move }
-import ./helpers { fitting, game_with, pass_days }
+import ./helpers { fitting, game_with, pass_days, pass_to, stitched_start }
 
 fn advice_for(town: Game) -> Advice? { for_town(town, forecast.look_ahead(town)) }
 
@@ -48,6 +48,32 @@ test "a near eviction comes before his welcome, but after a stalled bench and an
     expect forecast.look_ahead(town).eviction is some(day) and day - town.day <= 180
     expect advice_for(town) == said
   }
+}
+
+test "he names a commission on the day that it opens, if you have its standing and tool" {
+  var town = stitched_start()
+  expect advice_for(town) == :commission
+  town.pass_day()
+  expect advice_for(town) != :commission
+
+  // Leather can be bought on the day, but nobody is on welted soles for the railway.
+  pass_to(edit town, "1 July, Year 2")
+  expect town.lacks_for(:quarry) == [:leather(town.shop.leather)] and advice_for(town) == :commission
+  pass_to(edit town, "1 October, Year 2")
+  town.play(:buy_tool(:awl))
+  expect advice_for(town) != :commission
+
+  var unequipped = helpers.heirloom_start()
+  pass_to(edit unequipped, "1 October, Year 2")
+  expect advice_for(unequipped) != :commission
+  unequipped.play(:buy_tool(:awl))
+  expect advice_for(unequipped) == :commission
+}
+
+test "something urgent comes before a commission" {
+  var town = stitched_start()
+  for move in [Move.buy_tool(:press), :buy_tool(:treadle), :order(:charge(1))] { town.play(move) }
+  expect town.has_fresh_offer() and advice_for(town) == :eviction
 }
 
 expect Advice.welcome.text.contains("${game.rent} a month")

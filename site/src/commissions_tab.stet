@@ -13,6 +13,15 @@ pub view CommissionsTab() {
   for quarter in @now..@now + quarters_shown {
     <Card quarter={quarter} is_open={quarter == @now}/>
   }
+  <label>
+    <input
+      type="checkbox"
+      checked={session.town.orders.stops_for_commissions}
+      on.change={session.play(:order(:stop_for_commissions(checked)))}
+    />
+    "Stop the clock when one opens"
+  </label>
+  <p class="hint">"It stops only if you have that one's standing and tool."</p>
 }
 
 view Card(quarter: Quarter, is_open: Bool) {

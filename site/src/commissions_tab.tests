@@ -16,6 +16,14 @@ fn buy(tab: BrowserTab, labels: [Str]) {
   tab.click("Commissions")
 }
 
+// Runs the clock for this long, at 40 days a second, unless it stops by itself.
+fn sprint(tab: BrowserTab, time: Duration) {
+  tab.set_frame_rate(4)
+  tab.click("Sprint")
+  tab.click("Play")
+  test_tabs.wait(time)
+}
+
 test "on the first day, it lists a year's commissions and all that you lack for each" {
   tab = open_tab("/")
   tab.click("Commissions")
@@ -145,13 +153,69 @@ test "an eviction that's foreseen shows in the prospect, and then in the outcome
     "If you change nothing and buy no more leather, you'll be evicted on 31 May, Year 2.",
   ]
 
-  tab.set_frame_rate(4)
-  tab.click("Sprint")
-  tab.click("Play")
-  test_tabs.wait(3s)
+  sprint(tab, 3s)
   tab.click("Look around")
   expect tab.texts(css("#date, #school .verdict")) == [
     "31 May, Year 2",
     "You'd made 16 of 30 pairs for the school, which added $128 to your fortune, at half price.",
   ]
+}
+
+test "the clock stops as a commission opens, if you have its standing, and Crispin names it" {
+  set_time_limit(2m)
+  tab = open_tab("/")
+  buy(tab, ["Rush leather when I run out"])
+  tab.click("Prices")
+  tab.type("A repair", "26")
+  sprint(tab, 4s)
+  expect tab.texts(css("#date, .go")) == ["1 July, Year 1", "Play"]
+  expect tab.is_visible("A commission has opened, so the clock has stopped.")
+  expect tab.texts(css("#advice")) == [
+    "The quarry would pay $696 for 29 pairs of stitched boots by 30 September. See under Commissions whether you'll have the clear days for it.",
+  ]
+
+  // Nobody is on welted or heirloom soles, so the next stop is for the school.
+  tab.click("Play")
+  test_tabs.wait(10s)
+  expect tab.texts(css("#date, .go")) == ["1 April, Year 2", "Play"]
+}
+
+test "unticking the stop lets the clock run on, even after a reload, and Crispin still names it" {
+  var town = stitched_start()
+  pass_to(edit town, "30 June, Year 2")
+  tab = open_tab("/")
+  show(tab, town)
+  expect tab.is_checked("Stop the clock when one opens")
+  tab.click("Stop the clock when one opens")
+  tab.reload()
+  tab.click("Play")
+  test_tabs.wait(500ms)
+  expect tab.texts(css("#date, .go")) == ["1 July, Year 2", "Pause"]
+  expect tab.has_text(css("#advice"), "The quarry would pay")
+}
+
+test "Next customer stops as a commission opens too" {
+  var town = heirloom_start()
+  town.play(:buy_tool(:awl))
+  pass_to(edit town, "29 September, Year 2")
+  tab = open_tab("/")
+  show(tab, town)
+  tab.click("Next customer")
+  expect tab.texts(css("#date")) == ["1 October, Year 2"] and tab.count(css(".queuing")) == 0
+}
+
+test "the clock doesn't stop for a buyer who was let down, until they return" {
+  var town = stitched_start()
+  town.play(:accept_commission)
+  tab = open_tab("/")
+  for (eve, date, button) in [
+    ("31 March, Year 2", "1 April, Year 3", "Pause"),
+    ("31 March, Year 3", "1 April, Year 4", "Play"),
+  ] {
+    pass_to(edit town, eve)
+    show(tab, town)
+    tab.click("Play")
+    test_tabs.wait(500ms)
+    expect tab.texts(css("#date, .go")) == [date, button]
+  }
 }

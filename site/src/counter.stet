@@ -8,11 +8,11 @@ import ./session
 import ./soles_tab { SolesTab }
 import ./supplies_tab { SuppliesTab }
 
-table Tab  | label: Str {
-  bench    | "Bench"
-  soles    | "Soles"
-  prices   | "Prices"
-  supplies | "Supplies"
+table Tab     | label: Str {
+  bench       | "Bench"
+  soles       | "Soles"
+  prices      | "Prices"
+  supplies    | "Supplies"
   commissions | "Commissions"
 }
 

@@ -5,6 +5,11 @@ import ./helpers
 
 with test_tabs
 
+fn run_past_commissions(tab: test_tabs.BrowserTab) {
+  tab.click("Commissions")
+  tab.click("Stop the clock when one opens")
+}
+
 test "a new sole joins the pile of the month in which it will wear through" {
   tab = open_tab("/")
   expect tab.count(css(".slab.make-nicks")) == 80
@@ -53,6 +58,7 @@ test "as the months go by, the piles and the bands slide along with them" {
   set_time_limit(2m)
   tab = open_tab("/")
   tab.set_frame_rate(4)
+  run_past_commissions(tab)
   for target in [
     "Supplies",
     "Buy the sole press for $240",
@@ -207,6 +213,7 @@ test "someone who only rushes leather is warned at once of the day that they're 
   tab.click("Rush leather when I run out")
   expect tab.texts(css("#reading strong")) == [warning]
 
+  run_past_commissions(tab)
   tab.set_frame_rate(4)
   tab.click("Sprint")
   tab.click("Play")
@@ -231,6 +238,7 @@ test "someone who only sells promises is warned at once of the day that they're 
   expect tab.texts(css("#reading strong"))
     == ["If you change nothing and buy no more leather, you'll be evicted on 28 February, Year 3."]
 
+  run_past_commissions(tab)
   tab.set_frame_rate(4)
   tab.click("Sprint")
   tab.click("Play")

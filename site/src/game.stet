@@ -132,6 +132,13 @@ pub fn Game.can_accept(self) -> Bool {
   @status_of(@quarter()) == :on_offer and @lacks_for(@buyer()).is_empty()
 }
 
+// A commission opened today, and you lack nothing for it but perhaps its leather.
+pub fn Game.has_fresh_offer(self) -> Bool {
+  @day == calendar.opening_day(@quarter())
+    and @status_of(@quarter()) == :on_offer
+    and @lacks_for(@buyer()).all(lack => lack is :leather(_))
+}
+
 pub type Move =
   | order(Order)
   | buy_leather(Lot)
@@ -191,6 +198,8 @@ pub fn Game.play(edit self, move: Move) {
     == (if given is some(:offer_promise(is_on)) { is_on } else { old @orders.offers_promise })
   claim @orders.rushes_leather
     == (if given is some(:rush_leather(is_on)) { is_on } else { old @orders.rushes_leather })
+  claim @orders.stops_for_commissions
+    == (if given is some(:stop_for_commissions(is_on)) { is_on } else { old @orders.stops_for_commissions })
   claim every gait: Gait {
     fee = @orders.terms[Int(gait)].fee
     if given is some(:ask_fee(its_gait, asked)) and its_gait == gait {

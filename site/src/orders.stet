@@ -24,6 +24,8 @@ pub data Orders {
   terms: [Terms; 3] = [Terms { fee: 30 }, Terms { fee: 50 }, Terms { fee: 80 }],
   // Whether to rush leather from the tannery for a paying job, if the shelf is bare.
   rushes_leather: Bool = false,
+  // Whether the clock stops as a commission opens, if you have its standing and its tool.
+  stops_for_commissions: Bool = true,
 }
 
 pub fn Orders.fee(self, gait: Gait) -> Tag { @terms[Int(gait)].fee }
@@ -50,6 +52,7 @@ pub type Order =
   | ask_fee(Gait, Tag)
   | fit(Deal, Gait, Grade)
   | rush_leather(Bool)
+  | stop_for_commissions(Bool)
 
 pub fn Orders.apply(edit self, order: Order) {
   match order {
@@ -60,6 +63,7 @@ pub fn Orders.apply(edit self, order: Order) {
     :fit(:job, gait, grade) => @terms[Int(gait)].job_grade = grade
     :fit(:promise, gait, grade) => @terms[Int(gait)].promise_grade = grade
     :rush_leather(is_on) => @rushes_leather = is_on
+    :stop_for_commissions(is_on) => @stops_for_commissions = is_on
   }
 }
 

@@ -164,7 +164,10 @@ fn pass_day() -> Bool {
     toasts.show("You're short of leather, so the clock has stopped.", kind: :warning)
   }
 
-  not @is_over and not has_run_out
+  has_offer = @town.orders.stops_for_commissions and @town.has_fresh_offer()
+  if has_offer { toasts.show("A commission has opened, so the clock has stopped.") }
+
+  not @is_over and not has_run_out and not has_offer
 }
 
 fn finish() {
