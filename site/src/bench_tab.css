@@ -16,6 +16,8 @@
   padding: 0.3rem 0.4rem 0.3rem 0.5rem;
 }
 
+.commission { background: #f6eddb; border-left: 5px solid var(--sole); border-radius: 5px; display: grid; gap: 0.3rem; line-height: 1.25; margin: 0; padding: 0.4rem 0.5rem; }
+
 small { color: var(--faded-ink); display: block; font-size: 0.75rem; }
 select { font-size: 0.8rem; width: 100%; }
 .progress { font-size: 0.8rem; font-weight: 400; gap: 0.2rem; }

@@ -1,6 +1,9 @@
 // The shoes that are waiting, each with its own choice of sole, and the last month's callers.
-import ./calendar
+import ./calendar { Day }
+import ./commissions { Outcome }
+import ./commissions_tab { Progress }
 import ./forecast
+import ./game { Game }
 import ./queue { Job }
 import ./session
 import ./soles { Grade, Sole }
@@ -25,7 +28,27 @@ pub view BenchTab() {
     }
     for job in @jobs { <JobRow job={job}/> }
   </div>
+  <CommissionRow/>
   <Diary/>
+}
+
+// An outcome stays here for as long as it's in the diary.
+view CommissionRow() {
+  live book = session.town.commissions
+
+  if @book.current is some(commission) {
+    <div class="commission {make_class(:yours(commission.buyer().grade))}">
+      <div>
+        <b>"Boots for {commission.buyer().label.lower_ascii()}"</b>
+        <small>"Made on clear days · due {calendar.day_text(commission.due())}"</small>
+      </div>
+      <Progress commission={commission}/>
+    </div>
+  } else if @book.notes.last() is some(note) {
+    <p class="commission {make_class(:yours(note.commission.buyer().grade))}">
+      {words.outcome_text(Outcome { commission: note.commission, day: note.day })}
+    </p>
+  }
 }
 
 view ClearBench() {
@@ -73,16 +96,30 @@ view JobRow(job: Job) {
   </div>
 }
 
+data Line { day: Day, text: Text }
+
+// The newest comes first. Within a day, the town's doings are earlier than a commission's.
+fn latest_lines(town: Game) -> List<Line> {
+  deeds = town.diary[max(0, town.diary.size - diary_lines)..].map(entry => {
+    Line { day: entry.day, text: "{entry.person.full_name} {words.deed_text(entry.deed)}" }
+  })
+
+  notes = town.commissions.notes.map(note => Line { day: note.day, text: words.note_text(note) })
+  var lines = (deeds + notes).sorted_by(line => line.day).reversed()
+  lines.truncate(diary_lines)
+  lines
+}
+
 view Diary() {
-  live entries = session.town.diary.reversed()
+  live lines = latest_lines(session.town)
 
   <h3>"Lately"</h3>
   <ul class="diary">
-    if @entries.is_empty() { <li class="muted">"Nobody has needed a cobbler."</li> }
-    for i, entry in @entries[..min(diary_lines, @entries.size)] key i {
+    if @lines.is_empty() { <li class="muted">"Nobody has needed a cobbler."</li> }
+    for i, line in @lines key i {
       <li>
-        <span class="muted">"{calendar.short_date_text(entry.day)} "</span>
-        <span>"{entry.person.full_name} {words.deed_text(entry.deed)}"</span>
+        <span class="muted">"{calendar.short_date_text(line.day)} "</span>
+        <span>{line.text}</span>
       </li>
     }
   </ul>

@@ -47,9 +47,15 @@ pub fn Outcome.pay(self) -> Count {
   if @end() == :finished { full_price } else { full_price / 2 }
 }
 
+pub type News = accepted | made_pair | ended
+
+// A line for the diary, with the commission as it then stood.
+pub data Note { day: Day, commission: Commission, news: News }
+
 pub type Commissions {
   pub readonly current: Commission? = none,
   pub readonly past: List<Outcome> = [],
+  pub readonly notes: List<Note> = [],
 }
 
 pub fn Commissions.new() -> Commissions { Commissions {} }
@@ -63,27 +69,46 @@ pub fn Commissions.is_withheld(self, quarter: Quarter) -> Bool {
   @past.any(outcome => outcome.commission.quarter() + 4 == quarter and outcome.end() == :missed)
 }
 
-pub fn Commissions.accept(edit self, today: Day) { @current = Commission { accepted: today } }
+pub fn Commissions.accept(edit self, today: Day) {
+  commission = Commission { accepted: today }
+  @current = commission
+  @notes.push(Note { day: today, commission, news: :accepted })
+}
 
 // Gives today's spare hours to the commission that's under way. Returns its pay, if that falls due.
 pub fn Commissions.pass_day(edit self, today: Day, hours: Count) -> Count {
   var commission = @current else return 0
+  pairs_before = commission.pairs_made()
   commission.work(hours)
+  if commission.pairs_made() > pairs_before {
+    @notes.push(Note { day: today, commission, news: :made_pair })
+  }
+
   if not commission.is_over_on(today) {
     @current = commission
     return 0
   }
 
   outcome = Outcome { commission, day: today }
-  @current = none
-  @past.push(outcome)
+  @close(outcome)
   outcome.pay()
 }
 
 pub fn Commissions.cut_short(edit self, today: Day) {
-  if @current.take() is some(commission) { @past.push(Outcome { commission, day: today }) }
+  commission = copy @current else return
+  @close(Outcome { commission, day: today })
 }
+
+fn Commissions.close(edit self, outcome: Outcome) {
+  @current = none
+  @past.push(outcome)
+  @notes.push(Note { day: outcome.day, commission: outcome.commission, news: :ended })
+}
+
+pub fn Commissions.keep_notes_after(edit self, day: Int) { @notes.retain(note => note.day > day) }
 
 pub Commission is Json
 pub Outcome is Json
+pub News is Json
+pub Note is Json
 pub Commissions is Json

@@ -126,7 +126,7 @@ view Accept() {
   </div>
 }
 
-view Progress(commission: Commission) {
+pub view Progress(commission: Commission) {
   <label class="made">
     "{pairs_text(commission)} made, {commission.hours_left()} h to go"
     <progress

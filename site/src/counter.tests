@@ -1,5 +1,6 @@
 import json
 import test_tabs { css, open_tab, wait }
+import ./game
 import ./helpers { game_with, pass_days }
 
 with test_tabs
@@ -150,4 +151,75 @@ test "Crispin warns of an eviction, with its date, once it's 180 days off" {
     "2 December, Year 1",
     "If you change nothing and buy no more leather, you'll be evicted on 31 May, Year 2. Look to your prices, your soles and what you pay for leather.",
   ]
+}
+
+fn show(tab: test_tabs.BrowserTab, town: game.Game) {
+  tab.store(:unsent, "lease", `{"town":` + json.encode(town) + "}")
+}
+
+test "the bench, the diary and the shop's roof follow a commission from its start to its pay" {
+  var town = helpers.stitched_start()
+  town.play(:buy_tool(:lamp))
+  tab = open_tab("/")
+  show(tab, town)
+  expect tab.count(css(".commission, #banner")) == 0
+
+  town.play(:accept_commission)
+  show(tab, town)
+  expect tab.texts(css(".diary li"))[0] == "1 Apr You agreed to make 30 pairs for the school"
+  expect tab.texts(css("#banner")) == ["Boots: 0 of 30"]
+
+  helpers.pass_to(edit town, "15 June, Year 2")
+  show(tab, town)
+  expect tab.texts(css("#banner, .commission b, .commission small, .made")) == [
+    "Boots: 29 of 30",
+    "Boots for the school",
+    "Made on clear days · due 30 June",
+    "29 of 30 pairs made, 10 h to go",
+  ]
+  expect tab.attribute(css(".walkers"), "aria-label")
+    == "The town in summer, with 0 waiting at your shop, which has made 29 of 30 pairs for the school"
+
+  town.pass_day()
+  show(tab, town)
+  expect tab.texts(css("#banner, .commission"))
+    == ["You finished all 30 pairs for the school on 16 June, and got $480."]
+  expect tab.texts(css(".diary li")) == [
+    "16 Jun The school paid $480 for all 30 pairs",
+    "16 Jun You made pair 30 of 30 for the school",
+    "16 Jun Emil Roth brought in a worn pair",
+    "15 Jun Rosa Quill went to Nick",
+    "14 Jun You made pair 29 of 30 for the school",
+    "12 Jun You made pair 28 of 30 for the school",
+  ]
+
+  pass_days(edit town, 30)
+  show(tab, town)
+  expect tab.count(css(".commission")) == 0
+}
+
+test "the bench and the diary tell of a commission that was missed, or cut short" {
+  for (moves, day, line, outcome) in [
+    (
+      List<game.Move>(),
+      "30 June, Year 2",
+      "30 Jun The school paid $176, half price, for 22 of 30 pairs",
+      "You made 22 of 30 pairs for the school by 30 June, and got $176, at half price.",
+    ),
+    (
+      [:buy_tool(:press), :buy_tool(:treadle), :order(:charge(1))],
+      "31 May, Year 2",
+      "31 May The eviction left the school with 16 of 30 pairs, for $128",
+      "You'd made 16 of 30 pairs for the school, which added $128 to your fortune, at half price.",
+    ),
+  ] {
+    var town = helpers.stitched_start()
+    town.play(:accept_commission)
+    for move in moves { town.play(move) }
+    helpers.pass_to(edit town, day)
+    tab = open_tab("/")
+    show(tab, town)
+    expect tab.texts(css(".diary li"))[0] == line
+    expect tab.texts(css("#banner, .commission")) == [outcome]
+  }
 }

@@ -315,6 +315,7 @@ pub fn Game.pass_day(edit self) {
 
   oldest = @day - diary_days
   @diary.retain(entry => entry.day > oldest)
+  @commissions.keep_notes_after(oldest)
 }
 
 // Nick counts his customers once a quarter, and sets his price by them.

@@ -28,6 +28,10 @@ pub view Help() {
         "One fee covers every sole that gives out, through the 365th day. People weigh it up again each year, and think less of one that they haven't used."
       </li>
       <li>
+        <b>"Commissions fill a drought. "</b>
+        "Your soles earn you orders for new boots, which are made only on days when no town pair gets any work."
+      </li>
+      <li>
         <b>"There's no luck. "</b>
         "The town is the same every time, so a better fortune means a better plan."
       </li>

@@ -10,6 +10,8 @@
 .season-winter { --sky: #d5dde8; --hills: #e6edf2; --grass: #f7fafc; --leaves: #c9d8dc; --other-leaves: #a9c0bd; --snow: #fff; --water: #d9ebf3; --pane: #ffe08f; }
 
 #nicks-price { fill: #2f6874; font-size: 13px; font-weight: 700; text-anchor: middle; }
+#banner path { fill: var(--brass); stroke: var(--ink); stroke-linejoin: round; }
+#banner text { fill: var(--ink); font-size: 13px; font-weight: 700; text-anchor: middle; }
 
 .skin-0 { --skin: #f3cba8; --hair: #8c4f24; }
 .skin-1 { --skin: #8d5a3b; --hair: #231612; }

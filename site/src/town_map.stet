@@ -1,5 +1,6 @@
 // The town from above, with everyone out on their daily walk or queuing at your door.
 import ./calendar
+import ./commissions { Commission }
 import ./folk { Person }
 import ./routes { Spot }
 import ./scenery { Scenery }
@@ -10,6 +11,7 @@ import ./words { dollars, make_class }
 pub view TownMap() {
   live season = calendar.name_of(session.month).season
   live line = session.town.jobs().map(job => job.person)
+  live commission = session.town.commissions.current
 
   <section class="panel town" aria-label="The town">
     <svg
@@ -23,9 +25,10 @@ pub view TownMap() {
       class="map walkers"
       viewBox="0 0 {routes.width} {routes.height}"
       role="img"
-      aria-label="The town in {@season.name}, with {@line.size} waiting at your shop"
+      aria-label="The town in {@season.name}, with {@line.size} waiting at your shop{banner_label(@commission)}"
     >
       <text id="nicks-price" x="648" y="236">"Only {dollars(session.town.nicks_price)}!"</text>
+      if @commission is some(begun) { <Banner commission={begun}/> }
       for person in Person.all {
         <Figure person={person} place={@line.find(person)} line_length={@line.size}/>
       }
@@ -33,6 +36,19 @@ pub view TownMap() {
     </svg>
     <Legend/>
   </section>
+}
+
+// It hangs on your roof while a commission is under way.
+view Banner(commission: Commission) {
+  <g id="banner" transform="translate(338 168)">
+    <path d="M-62-11H62l-7 11l7 11H-62l7-11Z"/>
+    <text y="4.5">"Boots: {commission.pairs_made()} of {commission.buyer().pairs}"</text>
+  </g>
+}
+
+fn banner_label(commission: Commission?) -> Text {
+  begun = commission else return ""
+  ", which has made {words.pairs_text(begun)} for {begun.buyer().label.lower_ascii()}"
 }
 
 // The Townsfolk table opens the same cards from the keyboard.

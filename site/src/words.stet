@@ -1,6 +1,6 @@
 // How the page writes things.
 import ./calendar
-import ./commissions { Commission, Outcome }
+import ./commissions { Commission, Note, Outcome }
 import ./soles { Make }
 import ./walker { Deed }
 
@@ -45,6 +45,20 @@ pub fn outcome_text(outcome: Outcome) -> Text {
     :finished => "You finished all {buyer.pairs} pairs for {name} on {date}, and got {pay}."
     :missed => "You made {pairs} for {name} by {date}, and got {pay}, at half price."
     :cut_short => "You'd made {pairs} for {name}, which added {pay} to your fortune, at half price."
+  }
+}
+
+pub fn note_text(note: Note) -> Text {
+  buyer = note.commission.buyer()
+  (name, made) = (buyer.label.lower_ascii(), note.commission.pairs_made())
+  outcome = Outcome { commission: note.commission, day: note.day }
+  pay = dollars(outcome.pay())
+  match (note.news, outcome.end()) {
+    (:accepted, _) => "You agreed to make {buyer.pairs} pairs for {name}"
+    (:made_pair, _) => "You made pair {made} of {buyer.pairs} for {name}"
+    (:ended, :finished) => "{buyer.label} paid {pay} for all {buyer.pairs} pairs"
+    (:ended, :missed) => "{buyer.label} paid {pay}, half price, for {pairs_text(note.commission)}"
+    (:ended, :cut_short) => "The eviction left {name} with {pairs_text(note.commission)}, for {pay}"
   }
 }
 
