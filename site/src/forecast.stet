@@ -114,6 +114,17 @@ pub fn prospect(town: Game, outlook: Outlook) -> Outcome? {
   Outcome { commission, day: last }
 }
 
+// The accepted commissions that are on the chart, each with the day that it ended or is to end.
+pub fn spans(town: Game, outlook: Outlook) -> List<Outcome> {
+  start = calendar.first_day(first_month(town))
+  var found = town.commissions.past.filter(outcome => outcome.day >= start)
+  if town.commissions.current is not none and prospect(town, outlook) is some(outcome) {
+    found.push(outcome)
+  }
+
+  found
+}
+
 // The twelve months that begin with `from`, added up.
 pub fn Outlook.year_from(self, from: Month) -> Page {
   books.total(@pages[min(from, @pages.size)..min(from + 12, @pages.size)])

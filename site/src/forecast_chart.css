@@ -12,6 +12,7 @@ text { fill: var(--faded-ink); font-size: 11px; text-anchor: middle; }
 .repairs { fill: #f3e4c6; stroke: #8f7043; }
 .past .repairs { fill: #d9c29a; }
 .slab { fill: var(--sole); }
+.span { fill: #2c5f9e; pointer-events: none; stroke: var(--paper); stroke-width: 0.6; }
 
 .overflow .reach { stroke: #c3a678; stroke-dasharray: 3 3; }
 .sum { fill: var(--ink); font-size: 20px; font-weight: 700; }
@@ -28,6 +29,7 @@ text { fill: var(--faded-ink); font-size: 11px; text-anchor: middle; }
 .key { display: flex; flex-wrap: wrap; gap: 0 0.9rem; }
 .key i { background: var(--sole); border-radius: 1px 1px 5px 1px; display: inline-block; height: 0.4rem; margin-right: 0.3rem; width: 0.9rem; }
 .key .trade { background: #f3e4c6; border: 1px solid #8f7043; border-radius: 1px; height: 0.7rem; width: 0.45rem; }
+.key .boots { background: #2c5f9e; border-radius: 2px; height: 0.3rem; }
 
 svg:focus-visible { outline-offset: -2px; }
 .forecast:not(:has(svg:focus-visible)) .hint { visibility: hidden; }

@@ -1,7 +1,8 @@
 // The forecast, drawn as a pile of soles on the month in which they'll wear through.
 import widgets/list_keys
 import ./books { Page }
-import ./calendar { Month }
+import ./calendar { Day, Month }
+import ./commissions { Outcome }
 import ./forecast { Column, Due, Overflow, Reach, Spell }
 import ./session
 import ./words { dollars, make_class }
@@ -25,6 +26,7 @@ pub view ForecastChart() {
   var pointed: Stop? = none
   live columns = forecast.columns(session.town, session.outlook)
   live overflows = forecast.overflows(session.town)
+  live spans = forecast.spans(session.town, session.outlook)
   live first = @columns[0].month
   live tallest = @columns.map(column => max(column.dues.size, column.repairs else 0)).max() else 0
   live scale = max(1, @tallest.ceil_div(10)) * 10
@@ -45,7 +47,9 @@ pub view ForecastChart() {
   }
 
   <section class="panel forecast" aria-label="Forecast">
-    <header class="heading"><h2>"Forecast of wearing soles"</h2><Key/></header>
+    <header class="heading">
+      <h2>"Forecast of wearing soles"</h2><Key has_spans={not @spans.is_empty()}/>
+    </header>
     <div class="scroller">
       <svg
         viewBox="0 0 990 192"
@@ -80,10 +84,8 @@ pub view ForecastChart() {
             on.point={@pointed = :overflow(overflow.reach)}
           />
         }
-        <path
-          class="today"
-          d="M{x_of(session.month - @first) + (calendar.day_of_month(session.town.day) - 1) * column_width / 31} {floor + 3}V{top - 3}"
-        />
+        for span in @spans key span.commission.accepted { <Span span={span} first={@first}/> }
+        <path class="today" d="M{x_of_day(session.town.day, @first)} {floor + 3}V{top - 3}"/>
       </svg>
     </div>
     if not @overflows.is_empty() {
@@ -94,6 +96,10 @@ pub view ForecastChart() {
     <p id="reading">
       if @columns.first_where(column => @pointed == :month(column.month)) is some(column) {
         {column_text(column, session.month)}
+        for span in @spans.filter(span => touches(span, column.month))
+            key span.commission.accepted {
+          " {span_text(span)}"
+        }
       } else if @overflows.first_where(it => @pointed == :overflow(it.reach)) is some(overflow) {
         {overflow_text(overflow)}
       } else if session.is_over {
@@ -108,11 +114,16 @@ pub view ForecastChart() {
 
 fn x_of(place: Int) -> Int { left + place * column_width }
 
-view Key() {
+fn x_of_day(day: Day, first: Month) -> Int {
+  x_of(calendar.month_of(day) - first) + (calendar.day_of_month(day) - 1) * column_width / 31
+}
+
+view Key(has_spans: Bool) {
   <span class="key">
     <span><i class="make-stitched"></i>"One of your soles gives out"</span>
     <span><i class="make-nicks"></i>"One of Nick's"</span>
     <span><i class="trade"></i>"Your repairs, if nothing changes"</span>
+    if has_spans { <span><i class="boots"></i>"Commission"</span> }
   </span>
 }
 
@@ -134,6 +145,31 @@ view Band(spell: Spell, x: Int) {
       if spell.months() >= 6 { ", {spell.months()} months" }
     </text>
   </g>
+}
+
+// It lies under the floor, where no pile can hide it. Its start may have slid off the chart.
+view Span(span: Outcome, first: Month) {
+  live from = max(left, x_of_day(span.commission.accepted, first))
+
+  <rect
+    class="span"
+    x={@from}
+    y={floor}
+    width={x_of_day(span.day, first) + 1 - @from}
+    height="5"
+    rx="2"
+    role="img"
+    aria-label={span_text(span)}
+  />
+}
+
+fn touches(span: Outcome, month: Month) -> Bool {
+  calendar.month_of(span.commission.accepted) <= month <= calendar.month_of(span.day)
+}
+
+fn span_text(span: Outcome) -> Text {
+  (name, from) = (span.commission.buyer().label.lower_ascii(), span.commission.accepted)
+  "Commission for {name}: {calendar.day_text(from)} to {calendar.date_text(span.day)}."
 }
 
 view Pile(column: Column, x: Int, unit: F64, is_pointed: Bool, on.point) {

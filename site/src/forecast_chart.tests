@@ -363,3 +363,43 @@ test "a month's bar stands clear of its pile, and of the next month's" {
   next_pile = tab.bounding_box(css("#month-1 .repairs + .slab"))
   expect pile.x + pile.width <= bar.x and bar.x + bar.width <= next_pile.x
 }
+
+fn span_box(tab: test_tabs.BrowserTab) -> (Text, Text) {
+  (tab.attribute(css(".span"), "x") else "", tab.attribute(css(".span"), "width") else "")
+}
+
+test "an accepted commission is marked from that day to its end, and the takings leave it out" {
+  var town = helpers.stitched_start()
+  tab = open_tab("/")
+  tab.store(:unsent, "lease", `{"town":` + json.encode(town) + "}")
+  takings = tab.texts(css("#reading b"))
+  expect tab.count(css(".span, .boots")) == 0
+
+  // April is the seventh column. A month is 25 wide, and 30 June is 23 into its own.
+  tab.click("Commissions")
+  tab.click("Accept")
+  expect span_box(tab) == ("178", "74") and tab.count(css(".boots")) == 1
+  expect tab.texts(css("#reading b")) == takings
+
+  tab.click("Supplies")
+  tab.click("Buy the bench lamp for $60")
+  said = "Commission for the school: 1 April to 16 June, Year 2."
+  expect span_box(tab) == ("178", "63") and tab.attribute(css(".span"), "aria-label") == said
+  for month in 11..=15 {
+    tab.hover(css("#month-{month}"))
+    expect tab.has_text(css("#reading"), said) == (12 <= month <= 14)
+  }
+}
+
+test "a commission's mark slides off the chart with its months" {
+  var town = helpers.stitched_start()
+  town.play(:accept_commission)
+  helpers.pass_to(edit town, "31 December, Year 2")
+  tab = open_tab("/")
+  tab.store(:unsent, "lease", `{"town":` + json.encode(town) + "}")
+  expect span_box(tab) == ("28", "24")
+
+  town.pass_day()
+  tab.store(:unsent, "lease", `{"town":` + json.encode(town) + "}")
+  expect tab.count(css(".span")) == 0
+}
