@@ -165,7 +165,9 @@ fn pass_day() -> Bool {
   }
 
   has_offer = @town.orders.stops_for_commissions and @town.has_fresh_offer()
-  if has_offer { toasts.show("A commission has opened, so the clock has stopped.") }
+  if has_offer {
+    toasts.show("A commission has opened, so the clock has stopped.")
+  }
 
   not @is_over and not has_run_out and not has_offer
 }

@@ -215,3 +215,56 @@ test "the notice doesn't go on naming a lease that has been replaced" {
   wait(1s)
   expect tab.texts(css("#till, .toast")) == ["$240"]
 }
+
+// The version before commissions wrote this, on 1 April, Year 2, of the stitched start.
+const save_before_commissions: Str = embed "save_before_commissions.json"
+
+// At a stroll, no frame passes two days.
+fn play_to(tab: test_tabs.BrowserTab, date: Str) {
+  tab.set_frame_rate(4)
+  tab.click("Play")
+  while tab.texts(css("#date"))[0] != date {
+    expect tab.is_visible("Pause")
+    wait(250ms)
+  }
+
+  tab.click("Pause")
+}
+
+test "a lease from before commissions opens with no notice, and a reload midway changes nothing" {
+  set_time_limit(2m)
+  tab = open_tab("/")
+  tab.store(:unsent, "lease", save_before_commissions)
+  tab.reload()
+  wait(1s)
+  expect tab.texts(css("#date, #till, #leather, .toast")) == ["1 April, Year 2", "$703", "150"]
+  tab.click("Commissions")
+  expect tab.is_checked("Stop the clock when one opens")
+  expect tab.texts(css("#prospect b")) == ["make 22 of 30 pairs, for $176"]
+
+  for target in ["Supplies", "Buy the bench lamp for $60", "Commissions"] { tab.click(target) }
+  expect tab.texts(css("#prospect b")) == ["finish on 16 June, for $480"]
+  tab.click("Accept")
+  expect tab.texts(css("#leather")) == ["60"]
+
+  play_to(tab, "10 May, Year 2")
+  figures = css(".masthead dd, .made, #prospect, #reading")
+  shown = tab.texts(figures)
+  tab.reload()
+  tab.click("Commissions")
+  expect tab.texts(figures) == shown
+
+  play_to(tab, "15 June, Year 2")
+  expect tab.texts(css("#till, .made")) == ["$1,195", "29 of 30 pairs made, 10 h to go"]
+  play_to(tab, "16 June, Year 2")
+  expect tab.texts(css("#till")) == ["$1,675"] and not tab.is_visible("Accept")
+  play_to(tab, "30 June, Year 2")
+  expect tab.texts(css("#till, #leather")) == ["$1,741", "6"]
+}
+
+test "a lease in which nothing is accepted goes just as it did before commissions" {
+  before = json.try_decode<Save>(save_before_commissions)?.town else panic("it can't be read")
+  now = helpers.stitched_start()
+  expect (now.walkers, now.shop, now.orders, now.diary, now.commissions)
+    == (before.walkers, before.shop, before.orders, before.diary, before.commissions)
+}
