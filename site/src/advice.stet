@@ -15,7 +15,7 @@ pub table Advice | is_urgent: Bool | text: Str {
   no_leather     | true            | "You're short of leather, and paying customers won't wait for ever."
   in_debt        | true            | "The till is overdrawn. Owe more than $300 once the month's rent is paid, and you're out."
   eviction       | true            | "Look to your prices, your soles and what you pay for leather."
-  commission | false | "See under Commissions whether you'll have the clear days for it."
+  commission     | false           | "See under Commissions whether you'll have the clear days for it."
   bare_shelf     | false           | "The shelf is all but bare, and rushed leather costs double. Stock up under Supplies."
   backlog        | false           | "There's over a week's work on that bench, and people remember a wait. A lamp, a treadle or quicker soles would clear it."
   below_cost     | false           | "Some of your soles have more leather in them than your price pays for. Charge more, or fit less."

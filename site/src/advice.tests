@@ -58,7 +58,8 @@ test "he names a commission on the day that it opens, if you have its standing a
 
   // Leather can be bought on the day, but nobody is on welted soles for the railway.
   pass_to(edit town, "1 July, Year 2")
-  expect town.lacks_for(:quarry) == [:leather(town.shop.leather)] and advice_for(town) == :commission
+  expect town.lacks_for(:quarry) == [:leather(town.shop.leather)]
+    and advice_for(town) == :commission
   pass_to(edit town, "1 October, Year 2")
   town.play(:buy_tool(:awl))
   expect advice_for(town) != :commission

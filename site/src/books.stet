@@ -24,7 +24,11 @@ pub Page is fields.Fields
 // These five are for the claims. They're also run on a saved game as it's read, so they add up in
 // an i128, which no page can overflow.
 fn taken(page: Page) -> i128 { i128(page.jobs) + page.fees }
-fn gained(page: Page) -> i128 { taken(page) + page.commissions - (i128(page.leather) + page.tools + page.rent) }
+
+fn gained(page: Page) -> i128 {
+  taken(page) + page.commissions - (i128(page.leather) + page.tools + page.rent)
+}
+
 fn all_taken(pages: [Page]) -> i128 { pages.sum(taken) }
 fn all_gained(pages: [Page]) -> i128 { pages.sum(gained) }
 fn all_commissions(pages: [Page]) -> i128 { pages.sum(page => i128(page.commissions)) }

@@ -2,6 +2,7 @@
 import json { Json }
 import ./books
 import ./calendar { days_a_year }
+import ./commission_laws { earned }
 import ./commissions { Outcome }
 import ./game { Game }
 import ./shop { Tool }
@@ -54,16 +55,19 @@ pub fn unfinished_commission(town: Game) -> Outcome? {
   town.commissions.past.first_where(outcome => outcome.end() == :cut_short)
 }
 
-fn due_from_buyer(town: Game) -> Int { unfinished_commission(town)?.pay() else 0 }
-
 pub fn fortune(town: Game) -> Int {
   // Once the shop has shut, every pair in it with a bill of $0 is paid for, and no other.
   claim if town.fate != :trading {
-    town.shop.books.cash + due_from_buyer(town) - owed_for_promises(town) - result
+    town.shop.books.cash + town.commissions.unpaid() - owed_for_promises(town) - result
       == town.nicks_price * town.walkers.count(walker => walker.ticket?.price == 0)
   }
 
-  town.shop.books.cash + due_from_buyer(town) - owed_for_promises(town) - owed_for_pairs(town)
+  // Through the till or not, the fortune has what each commission earned, once.
+  spec from_town = town.shop.books.cash - town.shop.books.commission_pay()
+  claim result + owed_for_promises(town) + owed_for_pairs(town) - from_town
+    == town.commissions.past.sum(outcome => earned(outcome.commission))
+
+  town.shop.books.cash + town.commissions.unpaid() - owed_for_promises(town) - owed_for_pairs(town)
 }
 
 pub table Rank | title: Str                      | least: Int {

@@ -2,6 +2,7 @@ import ./books
 import ./career
 import ./game { Game, Move }
 import ./helpers { fitting, game_with, heirloom_start, pass_days, pass_to, stitched_start }
+import ./shop { Tool }
 
 test "each quarter has its buyer, the same every year, and is due on its last day" {
   year = each(0, 1, 9)
@@ -165,4 +166,52 @@ test "on the lease's last day, it's paid for before the rent and the reckoning" 
   expect (town.fate, date, end) == (:retired, "31 March, Year 10", :missed)
   expect pairs > 0 and pay == pairs * 32 and till(town) == eve + pay - 60
   expect career.unfinished_commission(town) is none
+}
+
+// This counts clear days by watching the town's shoes, and has its own copy of the terms.
+test "through a whole lease of accepting all that you can, each is paid what its clear days earn" {
+  set_time_limit(2m)
+  terms = [(30, 20, 16), (29, 40, 24), (26, 50, 40), (22, 60, 64)]
+  var town = heirloom_start()
+  var hours: Int? = none
+  var missed = List<Int>(), paid = 0, paid_count = 0
+  while town.fate == :trading {
+    quarter = town.month() / 3
+    if calendar.day_of_month(town.day) == 1 and town.month() % 3 == 0 {
+      for tool in [Tool.lamp, Tool.treadle, Tool.awl] { town.play(:buy_tool(tool)) }
+      for _ in 0..2 {
+        if town.shop.leather < town.buyer().leather { town.play(:buy_leather(:bale)) }
+      }
+
+      may_accept = town.lacks_for(town.buyer()).is_empty() and not missed.has(quarter - 4)
+      town.play(:accept_commission)
+      expect (town.commissions.current is not none) == may_accept
+      if may_accept { hours = 0 }
+    }
+
+    stages = town.walkers.map(walker => walker.ticket?.stage)
+    town.pass_day()
+    is_clear = town.walkers.all(walker => {
+      before = stages[Int(walker.person)]
+      before is none or before == walker.ticket?.stage
+    })
+
+    (pairs, hours_a_pair, price) = terms[quarter % 4]
+    if hours is some(so_far) {
+      done = so_far + (if is_clear { 16 } else { 0 })
+      hours = done
+      is_finished = done >= pairs * hours_a_pair
+      if is_finished or calendar.month_of(town.day + 1) / 3 > quarter {
+        paid += if is_finished { pairs * price } else { done / hours_a_pair * price / 2 }
+        paid_count += 1
+        if not is_finished { missed.push(quarter) }
+        hours = none
+      }
+    }
+
+    expect books.total(town.shop.books.pages()).commissions == paid
+  }
+
+  expect town.fate == :retired and missed.size > 0 and paid_count > missed.size + 10
+  expect town.commissions.past.size == paid_count
 }

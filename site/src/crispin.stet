@@ -11,7 +11,9 @@ pub view Crispin() {
     <Portrait/>
     <div tabindex="-1">
       <b>"Old Crispin, retired cobbler"</b>
-      <p id="advice">{@said?.speech(session.town, session.outlook) else market.gossip(session.town.year())}</p>
+      <p id="advice">
+        {@said?.speech(session.town, session.outlook) else market.gossip(session.town.year())}
+      </p>
       if @said is some(:no_leather) { <Remedies/> }
       if @said is some(:shut) {
         <div class="remedies">

@@ -98,7 +98,7 @@ pub fn Outlook.warning(self) -> Text? {
 // whatever you lack for it.
 pub fn prospect(town: Game, outlook: Outlook) -> Outcome? {
   var commission = match town.status_of(town.quarter()) {
-    :on_offer => Commission { accepted: town.day }
+    :on_offer => Commission(town.day)
     :under_way(begun) => begun
     else => return none
   }

@@ -6,6 +6,7 @@ import ./bench_laws {
 }
 import ./calendar { Day, Month, Quarter }
 import ./choice { Choice, Count, Memory, Price, Quote }
+import ./commission_laws { has_the_means, is_on_offer, went_by_its_terms }
 import ./commissions { Buyer, Commission, Commissions, Outcome }
 import ./folk { Gait, Person }
 import ./laws { had_a_fair_day, had_a_fair_morning, prices_on_show, was_at_most_mended }
@@ -45,6 +46,9 @@ pub type Game {
   claim every i, walker in @walkers { Int(walker.person) == i }
   // Your takings are exactly what the townsfolk have paid you.
   claim @shop.books.takings() == all_paid(@walkers)
+  // The books have each commission's pay once, and none is left open when the shop shuts.
+  claim @shop.books.commission_pay() == @commissions.paid_in()
+  claim if @commissions.current is some(begun) { @fate == :trading and begun.due() <= last_day }
 
 pub fn Game.new() -> Game {
   walkers = Person.all.map(person => Walker(person))
@@ -128,8 +132,24 @@ pub fn Game.status_of(self, quarter: Quarter) -> Status {
   if @day < due { :on_offer } else { :too_late }
 }
 
+spec fn Game.may_accept(self) -> Bool {
+  @fate == :trading
+    and @day <= 3_649
+    and is_on_offer(@commissions, @day)
+    and has_the_means(@buyer(), @walkers, @shop)
+}
+
+// No commission is left open after its due day's work.
+spec fn Game.is_in_time(self) -> Bool {
+  if @commissions.current is some(begun) { begun.accepted <= @day < begun.due() }
+}
+
 pub fn Game.can_accept(self) -> Bool {
-  @status_of(@quarter()) == :on_offer and @lacks_for(@buyer()).is_empty()
+  claim result == @may_accept()
+
+  @commissions.current is none
+    and @status_of(@quarter()) == :on_offer
+    and @lacks_for(@buyer()).is_empty()
 }
 
 // A commission opened today, and you lack nothing for it but perhaps its leather.
@@ -199,7 +219,12 @@ pub fn Game.play(edit self, move: Move) {
   claim @orders.rushes_leather
     == (if given is some(:rush_leather(is_on)) { is_on } else { old @orders.rushes_leather })
   claim @orders.stops_for_commissions
-    == (if given is some(:stop_for_commissions(is_on)) { is_on } else { old @orders.stops_for_commissions })
+    == (if given is some(:stop_for_commissions(is_on)) {
+      is_on
+    } else {
+      old @orders.stops_for_commissions
+    })
+
   claim every gait: Gait {
     fee = @orders.terms[Int(gait)].fee
     if given is some(:ask_fee(its_gait, asked)) and its_gait == gait {
@@ -217,10 +242,20 @@ pub fn Game.play(edit self, move: Move) {
       @shop.bought(old @shop, lot.pieces, [], lot.price(@month()))
     :buy_tool(tool) if tool.price <= till and not old @shop.tools.has(tool) =>
       @shop.bought(old @shop, 0, [tool], tool.price)
-    :accept_commission if (old self).can_accept() =>
+    :accept_commission if (old self).may_accept() =>
       @shop.bought(old @shop, -@buyer().leather, [], 0)
     else => @shop == old @shop
   }
+
+  // A commission begins just when you accept one that you may. No move works on one, or ends it.
+  claim @commissions.past == old @commissions.past
+  claim if move == :accept_commission and (old self).may_accept() {
+    @commissions.current?.accepted == @day and @commissions.current?.hours_done == 0
+  } else {
+    @commissions.current == old @commissions.current
+  }
+
+  claim if (old self).is_in_time() { @is_in_time() }
 
   if @fate != :trading { return }
   match move {
@@ -286,6 +321,23 @@ pub fn Game.pass_day(edit self) {
     @cut_leather_once(old self, if calendar.day_of_month(@day + 1) == 1 { 60 } else { 0 })
   }
 
+  // A commission gets the whole of a day on which the town's shoes got no work, and none of
+  // another.
+  claim if old @fate == :trading {
+    is_clear = hours_worked(old @walkers, @walkers, @orders) == 0
+    @was_clear == is_clear
+      and went_by_its_terms(
+        old @commissions,
+        @commissions,
+        @day,
+        if is_clear { @shop.hours_a_day() } else { 0 },
+        @fate == :evicted,
+        @shop.books.commission_pay() - old @shop.books.commission_pay(),
+      )
+  }
+
+  claim if (old self).is_in_time() { @is_in_time() }
+
   // The shop shuts only on a rent day, for a debt of over $300 or because ten years are up.
   claim if old @fate == :trading {
     is_rent_day = calendar.day_of_month(@day + 1) == 1
@@ -327,6 +379,8 @@ fn Game.open_month(edit self) {
 }
 
 fn Game.close_month(edit self) {
+  proved require if @commissions.current is some(begun) { not begun.is_over_on(@day) }
+
   @shop.books.pay(:rent, rent)
   if @shop.books.cash < -debt_limit {
     @fate = :evicted
@@ -369,6 +423,7 @@ fn Game.work_the_bench(edit self) {
   claim every i, before in old @walkers { got_the_grade_due(before, @walkers[i], @orders) }
   claim @worked_a_day_in_turn(old self)
   claim @cut_leather_once(old self, 0)
+  claim @was_clear == (hours_worked(old @walkers, @walkers, @orders) == 0)
 
   var hours = @shop.hours_a_day()
   jobs = @jobs()
@@ -400,6 +455,8 @@ fn Game.work_the_bench(edit self) {
 }
 
 fn Game.work_on_commission(edit self) {
+  claim identical(@walkers, old @walkers) and @shop.leather == old @shop.leather
+
   pay = @commissions.pass_day(@day, if @was_clear { @shop.hours_a_day() } else { 0 })
   @shop.books.record_commission(pay)
 }

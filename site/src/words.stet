@@ -39,7 +39,8 @@ pub fn pairs_text(commission: Commission) -> Text {
 
 pub fn outcome_text(outcome: Outcome) -> Text {
   buyer = outcome.commission.buyer()
-  (name, date, pay) = (buyer.label.lower_ascii(), calendar.day_text(outcome.day), dollars(outcome.pay()))
+  (name, date, pay) =
+    (buyer.label.lower_ascii(), calendar.day_text(outcome.day), dollars(outcome.pay()))
   pairs = pairs_text(outcome.commission)
   match outcome.end() {
     :finished => "You finished all {buyer.pairs} pairs for {name} on {date}, and got {pay}."
