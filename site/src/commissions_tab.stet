@@ -114,7 +114,7 @@ fn prospect_text(outcome: Outcome) -> Text {
 view Accept() {
   <div class="accept">
     <p class="hint">
-      "You can't back out. It gets only the days on which no town pair gets any work. Fall short, and you get half price, and no offer from this buyer next year."
+      "You can't back out. It gets only clear days, on which no town pair gets any work. Fall short, and you get half price, and no offer from this buyer next year."
     </p>
     <button
       class="primary"

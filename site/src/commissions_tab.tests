@@ -180,6 +180,19 @@ test "the clock stops as a commission opens, if you have its standing, and Crisp
   expect tab.texts(css("#date, .go")) == ["1 April, Year 2", "Play"]
 }
 
+test "the stitched start stops by itself on 1 April, Year 2, before there's leather for the school" {
+  set_time_limit(2m)
+  var town = helpers.game_with([:order(:rush_leather(true)), :order(:charge(26))])
+  pass_to(edit town, "1 October, Year 1")
+  town.play(:order(:charge(42)))
+  tab = open_tab("/")
+  show(tab, town)
+  sprint(tab, 10s)
+  expect tab.texts(css(".masthead dd, .go"))
+    == ["1 April, Year 2", "$1,111", "0", "47 of 80", "0", "Play"]
+  expect tab.texts(css("#school .lacks li")) == ["Leather: 0 of the 90"]
+}
+
 test "unticking the stop lets the clock run on, even after a reload, and Crispin still names it" {
   var town = stitched_start()
   pass_to(edit town, "30 June, Year 2")
