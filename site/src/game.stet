@@ -361,6 +361,7 @@ pub fn Game.pass_day(edit self) {
 
   proof bench_laws.no_work_is_done_before_noon(old @walkers, noon, @walkers, @orders, @shop.tools)
   prove @cut_leather_once(old self, 0)
+  prove @was_clear == (hours_worked(old @walkers, @walkers, @orders) == 0)
 
   @work_on_commission()
   if calendar.day_of_month(@day + 1) == 1 { @close_month() }
@@ -456,6 +457,14 @@ fn Game.work_the_bench(edit self) {
 
 fn Game.work_on_commission(edit self) {
   claim identical(@walkers, old @walkers) and @shop.leather == old @shop.leather
+  claim went_by_its_terms(
+    old @commissions,
+    @commissions,
+    @day,
+    if @was_clear { @shop.hours_a_day() } else { 0 },
+    false,
+    @shop.books.commission_pay() - old @shop.books.commission_pay(),
+  )
 
   pay = @commissions.pass_day(@day, if @was_clear { @shop.hours_a_day() } else { 0 })
   @shop.books.record_commission(pay)
