@@ -101,7 +101,7 @@ data Line { day: Day, text: Text }
 // The newest comes first. Within a day, the town's doings are earlier than a commission's.
 fn latest_lines(town: Game) -> List<Line> {
   deeds = town.diary[max(0, town.diary.size - diary_lines)..].map(entry => {
-    Line { day: entry.day, text: "{entry.person.full_name} {words.deed_text(entry.deed)}" }
+    Line { day: entry.day, text: words.deed_text(entry.person.full_name, entry.deed) }
   })
 
   notes = town.commissions.notes.map(note => Line { day: note.day, text: words.note_text(note) })

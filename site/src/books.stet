@@ -81,7 +81,7 @@ pub fn Books.record(edit self, deed: Deed) {
       @current.repairs += 1
     }
     :walked_out => @current.walkouts += 1
-    :brought_in | :lapsed | :chose_nick => {}
+    :brought_in | :lapsed | :chose_nick | :sent_to_nick => {}
   }
 }
 

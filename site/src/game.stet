@@ -165,6 +165,7 @@ pub type Move =
   | buy_tool(Tool)
   | pick_grade(Person, Grade)
   | accept_commission
+  | send_to_nick(Person)
 
 spec fn Game.may_fit(self, grade: Grade) -> Bool { @fate == :trading and @shop.can_make(grade) }
 
@@ -270,6 +271,12 @@ pub fn Game.play(edit self, move: Move) {
     :accept_commission => if @can_accept() {
       @shop.leather -= @buyer().leather
       @commissions.accept(@day)
+    }
+    :send_to_nick(person) => {
+      stick_on = @stick_on()
+      if @walkers[Int(person)].send_to_nick(@nicks_price, stick_on) is some(deed) {
+        @diary.push(Entry { day: @day, person, deed })
+      }
     }
   }
 }

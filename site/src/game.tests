@@ -261,3 +261,107 @@ test "the town fares just as it would if the commission's leather had been throw
     expect career.fortune(game) == career.fortune(twin) + outcome.pay()
   }
 }
+
+test "a pair that's sent to Nick leaves at once, and its owner chooses as usual at the next hole" {
+  var game = Game()
+  pass_to(edit game, "3 April, Year 1")
+  game.play(:pick_grade(:mabel, :glued))
+  before = copy game
+
+  // The second finds nothing to send.
+  for _ in 0..2 { game.play(:send_to_nick(:mabel)) }
+  mabel = copy game.walker(:mabel)
+  expect (mabel.sole.make, mabel.sole.walked, mabel.ticket) == (:nicks(:pasteboard), 0, none)
+  expect (mabel.paid_you, mabel.paid_nick, mabel.memory) == (0, 15, before.walker(:mabel).memory)
+  expect game.shop == before.shop
+  expect game.diary == before.diary + [Entry { day: 2, person: :mabel, deed: :sent_to_nick }]
+
+  pass_to(edit game, "23 April, Year 1")
+  expect game.walker(:mabel).ticket is none
+  game.pass_day()
+  expect game.jobs().filter(job => job.person == :mabel).map(job => (job.ticket.price, job.grade))
+    == [(18, :stitched)]
+}
+
+test "someone who is sent remembers their wait so far" {
+  var game = Game()
+  pass_to(edit game, "6 April, Year 1")
+  expect game.walker(:kit).can_be_sent()
+  game.play(:send_to_nick(:kit))
+  pass_days(edit game, 5)
+
+  // He came in on 4 April.
+  expect (game.walker(:kit).memory.your_wait, game.walker(:kit).paid_nick) == (2, 15)
+}
+
+fn expect_not_to_be_sent(take game: Game, person: Person) {
+  before = copy game
+  game.play(:send_to_nick(person))
+  expect game == before
+}
+
+test "you can't send a pair that's begun or isn't in your shop, or any once the shop has shut" {
+  var game = game_with([:order(:rush_leather(true))])
+  expect_not_to_be_sent(game, :mabel)
+  pass_to(edit game, "4 April, Year 1")
+  expect_not_to_be_sent(game, :mabel)
+
+  pass_to(edit game, "31 May, Year 2")
+  expect game.fate == :evicted and game.walker(:yuki).ticket?.stage == :waiting(none)
+  expect_not_to_be_sent(game, :yuki)
+}
+
+test "you can't send a promised pair, even once its promise has ended" {
+  var game = game_with(promises_only + [:buy_tool(:press)] + fitting(:promise, :glued))
+  pass_days(edit game, 2)
+  expect game.walker(:mabel).ticket?.stage == :waiting(none)
+  expect_not_to_be_sent(game, :mabel)
+
+  // Heirlooms now come in faster than they can be made, so some outstay their promises.
+  pass_days(edit game, 328)
+  for move in fitting(:promise, :heirloom) { game.play(move) }
+  game.play(:order(:offer_promise(false)))
+  pass_days(edit game, 60)
+  lapsed = game.jobs().filter(job => not job.is_begun() and game.walker(job.person).promise is none)
+  expect game.fate == :trading and not lapsed.is_empty()
+  for job in lapsed { expect_not_to_be_sent(game, job.person) }
+}
+
+// Each number picks a place in the queue, and each day takes the next number.
+type Places = List<u8> where 1 <= it.size <= 8
+
+test "on any plan, whoever is sent, each worn sole is paid for once, and the queue keeps its order" (
+  plan: Plan,
+  rushes: Bool,
+  places: Places,
+) {
+  set_time_limit(2m)
+  var game = game_with([:order(:rush_leather(rushes))])
+  adopt(edit game, plan)
+
+  // This counts the bills that each person may yet be given: one for each hole under no promise.
+  var unpaid = [0; 80]
+  while game.day < 420 and game.fate == :trading {
+    eve = copy game.walkers
+    game.pass_day()
+    dusk = copy game
+    queue = dusk.jobs()
+    if not queue.is_empty() and game.fate == :trading {
+      picked = queue[Int(places[game.day % places.size]) % queue.size]
+      goes = not picked.is_begun() and picked.deal() == :job
+      game.play(:send_to_nick(picked.person))
+      expect game.jobs() == queue.filter(job => not (goes and job == picked))
+      expect game.shop == dusk.shop
+    }
+
+    for i, walker in game.walkers {
+      had_a_hole = 0 < eve[i].sole.steps_left() <= walker.person.pace
+      if had_a_hole and walker.promise is none { unpaid[i] += 1 }
+
+      fee = if walker.promise is some(held) and held.signed == game.day { held.fee } else { 0 }
+      if walker.paid_you > eve[i].paid_you + fee { unpaid[i] -= 1 }
+      if walker.paid_nick > eve[i].paid_nick { unpaid[i] -= 1 }
+      expect unpaid[i] == (if (walker.ticket?.price else 0) > 0 { 1 } else { 0 })
+    }
+  }
+}

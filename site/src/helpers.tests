@@ -85,6 +85,16 @@ pub fn pass_to(edit game: Game, date: Str) {
   }
 }
 
+// 18 April, Year 2, of the stitched start, with the lamp, and the school's commission just
+// accepted.
+pub fn late_school() -> Game {
+  var game = stitched_start()
+  game.play(:buy_tool(:lamp))
+  pass_to(edit game, "18 April, Year 2")
+  game.play(:accept_commission)
+  game
+}
+
 // 1 July, Year 2, after fitting heirlooms under promise from the first day.
 pub fn heirloom_start() -> Game {
   var game = game_with(promises_only + [:buy_tool(:press)] + fitting(:promise, :heirloom))

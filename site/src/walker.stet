@@ -25,6 +25,7 @@ pub type Deed =
   | chose_nick
   | walked_out
   | collected(grade: Grade, price: Count)
+  | sent_to_nick
 
 // What a deed puts in your till.
 pub fn Deed.payment(self) -> Count {
@@ -211,6 +212,18 @@ fn Walker.visit_nick(edit self, price: Price, stick_on: StickOn) {
   @ticket = none
   @sole = Sole(:nicks(stick_on))
   @paid_nick += price
+}
+
+// A promised pair has been paid for already, so Nick's bill would be a second one.
+pub fn Walker.can_be_sent(self) -> Bool {
+  @ticket is some(ticket) and ticket.stage is :waiting(_) and ticket.price > 0
+}
+
+// Their memory has today's wait in it already, and being sent adds nothing to that.
+pub fn Walker.send_to_nick(edit self, price: Price, stick_on: StickOn) -> Deed? {
+  if not @can_be_sent() { return none }
+  @visit_nick(price, stick_on)
+  :sent_to_nick
 }
 
 pub fn Walker.set_stage(edit self, stage: Stage) {

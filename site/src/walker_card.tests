@@ -86,11 +86,11 @@ test "a card picks the cobbler that its walker then does, around an unused promi
     shown.append(tab.texts(css(".chosen span")))
     town.pass_day()
     for entry in town.diary {
-      if entry.person == :kit { done.push(words.deed_text(entry.deed)) }
+      if entry.person == :kit { done.push(words.deed_text("Kit", entry.deed)) }
     }
   }
 
-  expect done == ["let your promise lapse", "took your promise for $17"]
+  expect done == ["Kit let your promise lapse", "Kit took your promise for $17"]
   expect shown == ["Quick Nick", "You, by the year"]
 }
 

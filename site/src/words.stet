@@ -19,17 +19,17 @@ pub fn some_of(names: [Text]) -> Text {
   }
 }
 
-// This follows a person's name.
-pub fn deed_text(deed: Deed) -> Text {
+pub fn deed_text(name: Str, deed: Deed) -> Text {
   match deed {
-    :brought_in => "brought in a worn pair"
-    :signed(fee) => "took your promise for {dollars(fee)}"
-    :renewed(fee) => "renewed for {dollars(fee)}"
-    :lapsed => "let your promise lapse"
-    :chose_nick => "went to Nick"
-    :walked_out => "gave up waiting, and went to Nick"
-    :collected(grade, 0) => "got {grade.name} soles, as promised"
-    :collected(grade, price) => "paid {dollars(price)} for {grade.name} soles"
+    :brought_in => "{name} brought in a worn pair"
+    :signed(fee) => "{name} took your promise for {dollars(fee)}"
+    :renewed(fee) => "{name} renewed for {dollars(fee)}"
+    :lapsed => "{name} let your promise lapse"
+    :chose_nick => "{name} went to Nick"
+    :walked_out => "{name} gave up waiting, and went to Nick"
+    :collected(grade, 0) => "{name} got {grade.name} soles, as promised"
+    :collected(grade, price) => "{name} paid {dollars(price)} for {grade.name} soles"
+    :sent_to_nick => "You sent {name} to Nick"
   }
 }
 
