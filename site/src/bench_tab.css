@@ -16,6 +16,11 @@
   padding: 0.3rem 0.4rem 0.3rem 0.5rem;
 }
 
+/* The choice of sole and the button don't fit beside a name, so they get a line of their own. */
+.sendable { gap: 0.2rem 0.4rem; grid-template-columns: 1fr auto; }
+.sendable > div { align-items: baseline; column-gap: 0.5rem; display: flex; flex-wrap: wrap; grid-column: 1 / -1; }
+.sendable > button { font-size: 0.8rem; }
+
 .commission { background: #f6eddb; border-left: 5px solid var(--sole); border-radius: 5px; display: grid; gap: 0.3rem; line-height: 1.25; margin: 0; padding: 0.4rem 0.5rem; }
 
 small { color: var(--faded-ink); display: block; font-size: 0.75rem; }

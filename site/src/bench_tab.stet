@@ -66,8 +66,9 @@ view ClearBench() {
 view JobRow(job: Job) {
   live person = job.person
   live waited = session.town.day - job.ticket.brought
+  live can_send = not session.is_over and session.town.walker(@person).can_be_sent()
 
-  <div class="job {make_class(:yours(job.grade))}">
+  <div class="job {make_class(:yours(job.grade))}" class.sendable={@can_send}>
     <div>
       <PersonLink person={@person}/>
       <small>
@@ -92,6 +93,14 @@ view JobRow(job: Job) {
           </option>
         }
       </select>
+    }
+    if @can_send {
+      <button
+        aria-label="Send to Nick: {@person.full_name}"
+        on.click={session.play(:send_to_nick(@person))}
+      >
+        "Send to Nick"
+      </button>
     }
   </div>
 }

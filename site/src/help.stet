@@ -25,7 +25,7 @@ pub view Help() {
       </li>
       <li>
         <b>"A promise is a promise. "</b>
-        "One fee covers every sole that gives out, through the 365th day. People weigh it up again each year, and think less of one that they haven't used."
+        "One fee covers every sole that gives out, through the 365th day, and you can't send those pairs to Nick. People weigh it up again each year, and think less of one that they haven't used."
       </li>
       <li>
         <b>"Commissions fill a drought. "</b>

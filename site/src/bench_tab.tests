@@ -1,0 +1,193 @@
+import json
+import test_tabs { BrowserTab, css, open_tab, wait }
+import ./helpers { game_with, late_school, pass_to }
+
+with test_tabs
+
+fn open_with(town: Game) -> BrowserTab {
+  tab = open_tab("/")
+  tab.store(:unsent, "lease", `{"town":` + json.encode(town) + "}")
+  tab
+}
+
+fn open_on(date: Str, take town: Game = Game()) -> BrowserTab {
+  pass_to(edit town, date)
+  open_with(town)
+}
+
+// At a stroll, no frame passes two days.
+fn play_to(tab: BrowserTab, date: Str) {
+  tab.set_frame_rate(4)
+  tab.click("Play")
+  while tab.texts(css("#date"))[0] != date {
+    expect tab.is_visible("Pause")
+    wait(250ms)
+  }
+
+  tab.click("Pause")
+}
+
+fn send(tab: BrowserTab, name: Str) { tab.click("Send to Nick: {name}") }
+fn queued(tab: BrowserTab) -> List<Text> { tab.texts(css(".job .link")) }
+fn sendable(tab: BrowserTab) -> List<Text> { tab.texts(css(".job:has(> button) .link")) }
+
+fn card(tab: BrowserTab, person: Str) -> List<Text> {
+  tab.click(css("#walker-{person}"))
+  facts = tab.texts(css("dialog dd"))
+  tab.click("Close")
+  facts
+}
+
+fn prospect(tab: BrowserTab) -> List<Text> {
+  tab.click("Commissions")
+  shown = tab.texts(css("#prospect b"))
+  tab.click("Bench")
+  shown
+}
+
+test "a pair that has just come in is sent to Nick, and its owner comes back without her pick" {
+  set_time_limit(2m)
+  tab = open_on("3 April, Year 1")
+  expect tab.texts(css(".job small, .job > button")) == ["Pays $18 · just in", "Send to Nick"]
+  tab.type("Sole for Mabel Trott", "glued")
+  send(tab, "Mabel Trott")
+  expect tab.is_visible("The bench is clear. Every foot in town is dry.")
+  expect tab.texts(css("#till, #leather")) == ["$300", "60"] and tab.count(css(".queuing")) == 0
+  expect tab.texts(css(".diary li"))[0] == "3 Apr You sent Mabel Trott to Nick"
+  expect card(tab, "mabel")
+    == ["Nick's pasteboard, 100% left", "24 April, Year 1", "None", "You $0, and Nick $15"]
+
+  play_to(tab, "24 April, Year 1")
+  expect tab.texts(css(".job:has([aria-label='Sole for Mabel Trott']) small"))
+    == ["Pays $18 · just in"]
+  expect tab.value("Sole for Mabel Trott") == "stitched"
+}
+
+test "a repair that's begun has no button, and the queue closes up behind one that's sent" {
+  tab = open_on("4 April, Year 1")
+  expect queued(tab) == ["Mabel Trott", "Ines Duarte", "Emil Roth", "Kit Vellum"]
+  expect sendable(tab) == ["Ines Duarte", "Emil Roth", "Kit Vellum"]
+  send(tab, "Ines Duarte")
+  tab.click("Next customer")
+  expect tab.texts(css("#date, #till, #leather")) == ["5 April, Year 1", "$318", "54"]
+  expect queued(tab)[..2] == ["Emil Roth", "Kit Vellum"]
+  expect tab.texts(css(".progress")) == ["Stitched, 4 h to go"] and sendable(tab)[0] == "Kit Vellum"
+}
+
+test "sending the pairs that lack leather quiets Crispin, and leaves the ledger as it was" {
+  set_time_limit(2m)
+  tab = open_tab("/")
+  for target in ["Ledger", "Sprint", "Play"] { tab.click(target) }
+  wait(3s)
+  expect tab.texts(css("#date, #till, #leather")) == ["27 April, Year 1", "$642", "0"]
+  expect tab.has_text(css("#advice"), "paying customers won't wait")
+  (names, ledger) = (queued(tab), tab.texts(css(".records tbody td")))
+  expect names.size == 7 and names[0] == "Alf Perch" and sendable(tab) == names[1..]
+
+  for name in names[1..] { send(tab, name) }
+  expect queued(tab) == ["Alf Perch"] and tab.texts(css("#till")) == ["$642"]
+  expect not tab.has_text(css("#advice"), "paying customers won't wait")
+  expect tab.texts(css(".records tbody td")) == ledger and ledger[1..3] == ["19", "9"]
+}
+
+test "sending one pair clears the day that finishes a commission, and a reload changes nothing" {
+  set_time_limit(2m)
+  tab = open_on("21 April, Year 2", town: late_school())
+  expect prospect(tab) == ["make 29 of 30 pairs, for $232"]
+  expect tab.texts(css("#shod, .job small")) == ["47 of 80", "Pays $42 · just in"]
+  expect card(tab, "thea")[3] == "You $26, and Nick $0"
+  send(tab, "Thea Steel")
+
+  for _ in 0..2 {
+    expect card(tab, "thea")
+      == ["Nick's pasteboard, 100% left", "7 July, Year 2", "None", "You $26, and Nick $12"]
+    expect tab.texts(css("#shod")) == ["46 of 80"]
+    expect prospect(tab) == ["finish on 30 June, for $480"]
+    expect tab.texts(css(".diary li"))[0] == "21 Apr You sent Thea Steel to Nick"
+    tab.reload()
+  }
+
+  play_to(tab, "30 June, Year 2")
+  expect tab.texts(css("#till, .commission"))
+    == ["$1,699", "You finished all 30 pairs for the school on 30 June, and got $480."]
+}
+
+test "sending someone who will be back before the due day gains nothing" {
+  set_time_limit(2m)
+  tab = open_on("24 April, Year 2", town: late_school())
+  send(tab, "Hugh Furrow")
+  expect prospect(tab) == ["make 29 of 30 pairs, for $232"]
+  play_to(tab, "5 June, Year 2")
+  expect tab.texts(css(".job:has([aria-label='Sole for Hugh Furrow']) small"))
+    == ["Pays $42 · just in"]
+
+  play_to(tab, "30 June, Year 2")
+  var untouched = late_school()
+  pass_to(edit untouched, "30 June, Year 2")
+  expect tab.texts(css("#till")) == ["$1,493"] and untouched.shop.books.cash == 1_493
+}
+
+test "Nick charges that day's price, and fits that year's sole" {
+  var town = game_with([:order(:rush_leather(true)), :order(:charge(26))])
+  pass_to(edit town, "1 October, Year 1")
+  town.play(:order(:charge(42)))
+  tab = open_on("12 April, Year 4", town: town)
+  expect card(tab, "abe")[3] == "You $110, and Nick $0"
+  expect tab.texts(css("#till")) == ["$2,322"]
+  send(tab, "Abe Flint")
+  expect card(tab, "abe")
+    == ["Nick's rubber, 100% left", "3 August, Year 4", "None", "You $110, and Nick $12"]
+  expect tab.texts(css("#till")) == ["$2,322"]
+}
+
+test "there's no button once the shop has shut" {
+  tab = open_on("30 May, Year 2", town: game_with([:order(:rush_leather(true))]))
+  tab.click("Next customer")
+  tab.click("Look around")
+  expect tab.texts(css("#date, #till")) == ["31 May, Year 2", "−$322"]
+  expect tab.texts(css(".job button, .job small")) == ["Yuki Mori", "Pays $18 · just in"]
+}
+
+test "a promised pair has no button, though the paying pair beside it does" {
+  tab = open_on("4 April, Year 1")
+  for target in ["Prices", "Promise a year of dry feet", "Bench"] { tab.click(target) }
+  tab.click("Next customer")
+  expect tab.texts(css(".job:has([aria-label='Sole for Tess Bridle']) small"))
+    == ["Promised · just in"]
+  expect sendable(tab).has("Hugh Furrow") and not sendable(tab).has("Tess Bridle")
+}
+
+test "the button follows the choice of sole for the keys, and they keep their place afterwards" {
+  tab = open_on("4 April, Year 1")
+  tab.press_in("Sole for Ines Duarte", "tab")
+  expect tab.is_focused("Send to Nick: Ines Duarte")
+  tab.press(each("enter", "space"))
+  expect queued(tab) == ["Mabel Trott", "Emil Roth", "Kit Vellum"]
+  expect tab.is_focused(css(".jobs"))
+}
+
+test "on a phone, the button is beside the choice of sole, and can be tapped" {
+  set_time_limit(2m)
+  tab = open_on("4 April, Year 1")
+  tab.resize(each(320, 360), 740)
+  row = tab.bounding_box(css(".job:nth-child(2)"))
+  sole = tab.bounding_box("Sole for Ines Duarte")
+  button = tab.bounding_box("Send to Nick: Ines Duarte")
+  expect row.x < sole.x and sole.width > 130.0 and sole.x + sole.width <= button.x
+  expect button.x + button.width < row.x + row.width and (button.y - sole.y).abs() < 2.0
+  expect not tab.overflows_horizontally(css(".jobs"))
+
+  tab.tap("Send to Nick: Ines Duarte")
+  expect queued(tab) == ["Mabel Trott", "Emil Roth", "Kit Vellum"]
+}
+
+test "a double click doesn't also send the pair that moves up under the pointer" {
+  set_time_limit(2m)
+  tab = open_on("4 April, Year 1")
+
+  // Asking for a box moves this test to Chromium, where the rows really move.
+  place = tab.bounding_box("Send to Nick: Ines Duarte")
+  tab.double_click("Send to Nick: Ines Duarte")
+  expect queued(tab) == ["Mabel Trott", "Emil Roth", "Kit Vellum"]
+  expect tab.bounding_box("Send to Nick: Emil Roth") == place
+}
