@@ -105,16 +105,21 @@ view JobRow(job: Job) {
   </div>
 }
 
-data Line { day: Day, text: Text }
+data Line { day: Day, is_your_move: Bool, text: Text }
 
-// The newest comes first. Within a day, the town's doings are earlier than a commission's.
+// The newest comes first. Within a day, the town's doings are earlier than a commission's, and your
+// moves come after both.
 fn latest_lines(town: Game) -> List<Line> {
   deeds = town.diary[max(0, town.diary.size - diary_lines)..].map(entry => {
-    Line { day: entry.day, text: words.deed_text(entry.person.full_name, entry.deed) }
+    text = words.deed_text(entry.person.full_name, entry.deed)
+    Line { day: entry.day, is_your_move: entry.deed == :sent_to_nick, text }
   })
 
-  notes = town.commissions.notes.map(note => Line { day: note.day, text: words.note_text(note) })
-  var lines = (deeds + notes).sorted_by(line => line.day).reversed()
+  notes = town.commissions.notes.map(note => {
+    Line { day: note.day, is_your_move: note.news == :accepted, text: words.note_text(note) }
+  })
+
+  var lines = (deeds + notes).sorted_by(line => (line.day, line.is_your_move)).reversed()
   lines.truncate(diary_lines)
   lines
 }

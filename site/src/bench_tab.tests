@@ -191,3 +191,11 @@ test "a double click doesn't also send the pair that moves up under the pointer"
   expect queued(tab) == ["Mabel Trott", "Emil Roth", "Kit Vellum"]
   expect tab.bounding_box("Send to Nick: Emil Roth") == place
 }
+
+test "the diary has a sending after that day's work on a commission" {
+  tab = open_on("9 June, Year 2", town: late_school())
+  earlier = tab.texts(css(".diary li"))
+  expect earlier[0].starts_with("9 Jun You made pair")
+  send(tab, "Greta Holm")
+  expect tab.texts(css(".diary li")) == ["9 Jun You sent Greta Holm to Nick"] + earlier[..5]
+}
