@@ -199,3 +199,12 @@ test "the diary has a sending after that day's work on a commission" {
   send(tab, "Greta Holm")
   expect tab.texts(css(".diary li")) == ["9 Jun You sent Greta Holm to Nick"] + earlier[..5]
 }
+
+test "the forecast follows a sending at once" {
+  tab = open_on("3 April, Year 1")
+  before = tab.texts(css("#reading"))
+  send(tab, "Mabel Trott")
+  after = tab.texts(css("#reading"))
+  tab.reload()
+  expect before != after and after == tab.texts(css("#reading"))
+}

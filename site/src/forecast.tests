@@ -102,6 +102,18 @@ test "the chart comes true on any plan, from any day" (
   expect_the_chart_to_come_true(town_on((year - 1) * 365 + day, plan, lead))
 }
 
+test "the chart comes true after the whole queue has been sent to Nick" {
+  var town = town_on(each(10, 400, 1_200, 2_400), Plan { ..mixed_plan, offer: :jobs }, 400)
+  while not town.walkers.any(walker => walker.can_be_sent()) {
+    expect town.fate == :trading
+    town.pass_day()
+  }
+
+  for job in town.jobs() { town.play(:send_to_nick(job.person)) }
+  expect town.diary.last()?.deed == :sent_to_nick
+  expect_the_chart_to_come_true(town)
+}
+
 test "the chart comes true in the last three years, as it stops sliding" {
   // These are in the middle of a month, on each side of the last slide, and at the very end.
   day = each(2_569, 2_737, 2_738, 2_769, 2_935, 3_300, 3_634, 3_648, 3_649)

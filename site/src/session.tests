@@ -268,3 +268,18 @@ test "a lease in which nothing is accepted goes just as it did before commission
   expect (now.walkers, now.shop, now.orders, now.diary, now.commissions)
     == (before.walkers, before.shop, before.orders, before.diary, before.commissions)
 }
+
+test "a pair can be sent to Nick in a lease that an older version saved" {
+  set_time_limit(2m)
+  tab = open_tab("/")
+  tab.store(:unsent, "lease", save_before_commissions)
+  tab.click("Next customer")
+  name = tab.texts(css(".job .link"))[0]
+  tab.click("Send to Nick: {name}")
+  tab.reload()
+  wait(1s)
+  expect tab.texts(css(".diary li"))[0].ends_with("You sent {name} to Nick")
+
+  // The save had $703, and a $42 repair under way.
+  expect tab.texts(css("#till, #leather, .job")) == ["$745", "150"]
+}
