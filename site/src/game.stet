@@ -9,7 +9,9 @@ import ./choice { Choice, Count, Memory, Price, Quote }
 import ./commission_laws { has_the_means, is_on_offer, went_by_its_terms }
 import ./commissions { Buyer, Commission, Commissions, Outcome }
 import ./folk { Gait, Person }
-import ./laws { had_a_fair_day, had_a_fair_morning, prices_on_show, was_at_most_mended }
+import ./laws {
+  had_a_fair_day, had_a_fair_morning, may_be_sent, prices_on_show, was_at_most_mended, was_sent,
+}
 import ./market { Lot }
 import ./orders { Deal, Order, Orders }
 import ./queue { Job }
@@ -169,19 +171,52 @@ pub type Move =
 
 spec fn Game.may_fit(self, grade: Grade) -> Bool { @fate == :trading and @shop.can_make(grade) }
 
+spec fn Game.sends(self, move: Move, walker: Walker) -> Bool {
+  @fate == :trading and move == :send_to_nick(walker.person) and may_be_sent(walker)
+}
+
 pub fn Game.play(edit self, move: Move) {
-  // No move of yours can wear a sole, change a memory, cut a promise short or raise a bill.
+  // No move of yours can change a memory, cut a promise short or have anyone pay you.
   claim every i, before in old @walkers {
-    @walkers[i].sole == before.sole
-      and @walkers[i].memory == before.memory
+    @walkers[i].memory == before.memory
       and @walkers[i].promise == before.promise
-      and @walkers[i].ticket?.price == before.ticket?.price
-      and @walkers[i].ticket?.brought == before.ticket?.brought
       and @walkers[i].paid_you == before.paid_you
-      and @walkers[i].paid_nick == before.paid_nick
+  }
+
+  // Nor can one change a sole or a bill, but for the one pair that you send to Nick.
+  claim every i, before in old @walkers {
+    if @sends(move, before) {
+      was_sent(before, @walkers[i], @nicks_price, market.nicks_stick_on(@year()))
+    } else {
+      @walkers[i].sole == before.sole
+        and @walkers[i].ticket?.price == before.ticket?.price
+        and @walkers[i].ticket?.brought == before.ticket?.brought
+        and @walkers[i].paid_nick == before.paid_nick
+    }
+  }
+
+  // Whoever holds a promise, or is owed a repair under one, is left with just what they had.
+  claim every i, before in old @walkers {
+    if before.promise is not none or before.ticket?.price == 0 {
+      @walkers[i].sole == before.sole
+        and @walkers[i].ticket?.price == before.ticket?.price
+        and @walkers[i].paid_nick == before.paid_nick
+    }
+  }
+
+  // Nobody pays twice. Whoever pays had a hole and an unpaid bill, and is left with neither.
+  claim every i, before in old @walkers {
+    after = @walkers[i]
+    if after.paid_you + after.paid_nick != before.paid_you + before.paid_nick {
+      before.sole.is_worn_through()
+        and (before.ticket?.price else 0) > 0
+        and not after.sole.is_worn_through()
+        and after.ticket is none
+    }
   }
 
   claim @day == old @day and @fate == old @fate and @nicks_price == old @nicks_price
+  claim @was_clear == old @was_clear
 
   // A pick changes only its own repair, and only until that's begun, so no work is done twice.
   claim every i, before in old @walkers {
@@ -191,7 +226,7 @@ pub fn Game.play(edit self, move: Move) {
         and stage is some(:waiting(_))
         and @may_fit(grade) {
       @walkers[i].ticket?.stage == :waiting(grade)
-    } else {
+    } else if not @sends(move, before) {
       @walkers[i].ticket?.stage == stage
     }
   }
