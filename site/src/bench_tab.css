@@ -17,7 +17,7 @@
 }
 
 /* The choice of sole and the button don't fit beside a name, so they get a line of their own. */
-.sendable { gap: 0.2rem 0.4rem; grid-template-columns: 1fr auto; }
+.sendable { grid-template-columns: 1fr auto; }
 .sendable > div { align-items: baseline; column-gap: 0.5rem; display: flex; flex-wrap: wrap; grid-column: 1 / -1; }
 .sendable > button { font-size: 0.8rem; }
 

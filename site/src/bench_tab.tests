@@ -157,7 +157,7 @@ test "a promised pair has no button, though the paying pair beside it does" {
   expect sendable(tab).has("Hugh Furrow") and not sendable(tab).has("Tess Bridle")
 }
 
-test "the button follows the choice of sole for the keys, and they keep their place afterwards" {
+test "the button follows the choice of sole for the keys, and the focus then stays on the bench" {
   tab = open_on("4 April, Year 1")
   tab.press_in("Sole for Ines Duarte", "tab")
   expect tab.is_focused("Send to Nick: Ines Duarte")
