@@ -36,3 +36,38 @@ README.md names each of these, so I don't count them as bugs.
 - **Two leases played out on the page,** one to an eviction and one to the tenth year. The ledger, the till and the reckoning agreed.
 
 The 211 tests pass. I didn't run the prover, or try another browser or a real phone.
+
+## 8 January 2027, again, at 1736ff2
+
+This one looked where the review above didn't. It found two small bugs in the page, and none in the rules, the money or the save. Both were seen on the built page, in Chromium. The code hasn't changed, so the two bugs above still stand.
+
+### Bugs
+
+**3. A click on a walker can open a neighbor's card.**
+
+- Input: open a new lease at 1400 by 900, and leave the clock stopped. Three people stand just right of the school's door. The middle one is Rufus Malt. Click the middle of his coat.
+- Right answer: Rufus's card. README.md says "Click anyone to see their sole", and his coat is what's drawn under the pointer.
+- What it did: it opened Abe Flint's. Only a seventh of what you can see of Rufus opens his own. The same goes for 10 of the 80 on that screen: Nell Barker opens Queenie Dash, and Felix Marsh opens Hilda Loom. On three other screens it was 6 to 9 of them. The Townsfolk table opens the right card.
+
+**4. Shift+Tab can put the focus out of sight, behind the top bar.**
+
+- Input: open a new lease at 1366 by 657, as on a small laptop. Choose **Supplies**, go down to the **Medals** tab, and press Shift+Tab ten times.
+- Right answer: the page scrolls so that the **Supplies** tab, which now has the focus, can be seen.
+- What it did: the tab was wholly behind the bar. At 800 by 600, on 21 April, Year 1, so were the rushing box and all three buttons that buy leather, each while it had the focus.
+
+### For the owner to decide
+
+- **The forecast doesn't say that it's buying leather for you, unless it foresees an eviction.** README.md names that assumption, but the page says "As things stand" and "if nothing changes". It hurts a shop that sells only promises with jobs left on, since its leather is always rushed and the clock never stops for it. On the first day charge $60, offer promises, and fit nailed under promise for all three gaits. Then change nothing. You're evicted on 28 February, Year 3, and the first warning comes that September, and names 31 March. Switch jobs off as well, and the same eviction is named exactly, on the first day. Crispin does say that the shelf is bare. Unlike in bug 1, this player could afford the bundles, and wasn't told that the figures count on them.
+- **On a phone that's held sideways, the top bar keeps nearly half the screen.** It's 148 of 331 pixels at 667 wide, and doesn't scroll away.
+
+### What I tried
+
+- **A commission's prospect with rushing unticked,** on about 14,000 acceptances in 54 leases, buying a bundle whenever the shelf was under 6, or only when a pair lacked leather. Wherever the bundles could be afforded, none paid over $50 less than the tab said after accepting.
+- **The forecast with the treadle and welted or heirloom soles,** in 24 leases with rushing unticked. In the 17 that could always afford a bundle, each month had the repairs that it foretold.
+- **Eight leases of random moves on the page,** four to the tenth year and four to an eviction. At each sampled day, the Townsfolk table agreed with the top bar, the poll, the bench, the map, the piles and a card, and the ledger with the till. Nothing threw, and a reload kept each one's figures and medals.
+- **The tables:** sorting, searching, and a filter whose last match is gone.
+- **Saving:** reloading and closing with the clock running, pressing Play in two windows, waking a frozen tab that was running, and giving up the lease while another window plays. Nothing was lost. Full or blocked storage gets a notice.
+- **The controls:** picking a sole while the clock runs, a held Enter on a tool, a double click on Crispin's leather, a price over $100, and dark mode.
+- **Speed:** Sprint on a bare shelf kept 60 frames a second, and about 15 at worst with the processor slowed four times.
+
+I didn't run the tests or the prover, or try another browser, a real phone or a screen reader.
