@@ -1,6 +1,9 @@
 import ./commissions { End }
 import ./game { Move }
-import ./helpers { Plan, adopt, fitting, game_with, mixed_plan, pass_days, pass_to, stitched_start }
+import ./helpers {
+  Plan, adopt, buy_bundles_to, fitting, game_with, mixed_plan, pass_day_buying_bundles, pass_days,
+  pass_to, stitched_start,
+}
 import ./market { Lot }
 
 test "every sole wears through on the very day forecast" (moves: List<Move>, days: u8) {
@@ -137,6 +140,62 @@ test "the books and any eviction come true for a cobbler who buys by the bundle"
   trade_until(edit town, calendar.first_day(last_month + 1) - 1, :bundle, 6)
   expect outlook.pages == town.shop.books.pages()
   expect outlook.eviction == if town.fate == :evicted { some(town.day) } else { none }
+}
+
+fn eviction_foreseen(town: Game) -> Text? { look_ahead(town).eviction.map(calendar.date_text) }
+
+// The takings and the repairs that are foreseen for these 12 months, and for the year after.
+fn trade_foreseen(town: Game) -> List<(Int, Int)> {
+  outlook = look_ahead(town)
+  years = [0, 12].map(ahead => outlook.year_from(town.month() + ahead))
+  years.map(page => (page.jobs + page.fees, page.repairs))
+}
+
+test "a treadle that leaves no money for leather is seen to bring eviction, on every day until then" {
+  set_time_limit(2m)
+  var town = Game()
+  buy_bundles_to(edit town, "1 June, Year 3")
+  expect (town.shop.books.cash, town.shop.leather) == (405, 8)
+  town.play(:buy_tool(:treadle))
+  town.play(:order(:charge(42)))
+  expect trade_foreseen(town) == [(84, 2), (0, 0)]
+
+  while town.fate == :trading {
+    expect eviction_foreseen(town) == "31 December, Year 3"
+    pass_day_buying_bundles(edit town)
+  }
+
+  expect (calendar.date_text(town.day), town.shop.books.cash) == ("31 December, Year 3", -331)
+}
+
+test "at $17 a repair, there's no warning until the chart reaches the eviction" {
+  set_time_limit(2m)
+  var town = game_with([:order(:charge(17))])
+  while calendar.date_text(town.day) != "1 November, Year 1" {
+    expect eviction_foreseen(town) is none
+    pass_day_buying_bundles(edit town)
+  }
+
+  expect eviction_foreseen(town) == "30 April, Year 4"
+  buy_bundles_to(edit town, "30 April, Year 4")
+  expect (town.fate, town.shop.books.cash) == (:evicted, -320)
+}
+
+test "at $28 a repair, the first day's warning has the day of the eviction" {
+  var town = game_with([:order(:charge(28))])
+  expect eviction_foreseen(town) == "31 October, Year 3"
+  buy_bundles_to(edit town, "31 October, Year 3")
+  expect (town.fate, town.shop.books.cash) == (:evicted, -314)
+}
+
+test "a bare shelf and an overdrawn till are seen to bring no trade" {
+  var town = Game()
+  pass_to(edit town, "1 April, Year 2")
+  expect (town.shop.books.cash, town.shop.leather) == (-60, 0)
+  expect trade_foreseen(town) == [(0, 0), (0, 0)]
+  expect eviction_foreseen(town) == "31 August, Year 2"
+  buy_bundles_to(edit town, "31 August, Year 2")
+  expect (town.fate, town.shop.books.cash) == (:evicted, -360)
 }
 
 fn expect_the_outlook_to_come_true_untouched(take town: Game) {

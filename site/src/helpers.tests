@@ -1,6 +1,7 @@
 import ./calendar
 import ./folk { Gait }
 import ./game { Game, Move }
+import ./market { Lot }
 import ./orders { Deal, Tag }
 import ./shop { Tool }
 import ./soles { Grade }
@@ -100,4 +101,20 @@ pub fn heirloom_start() -> Game {
   var game = game_with(promises_only + [:buy_tool(:press)] + fitting(:promise, :heirloom))
   pass_to(edit game, "1 July, Year 2")
   game
+}
+
+// Passes a day as the forecast counts on you to, with jobs on and rushing unticked.
+pub fn pass_day_buying_bundles(edit game: Game) {
+  if game.shop.leather < 6 and Lot.bundle.price(game.month()) <= game.shop.books.cash {
+    game.play(:buy_leather(:bundle))
+  }
+
+  game.pass_day()
+}
+
+pub fn buy_bundles_to(edit game: Game, date: Str) {
+  while calendar.date_text(game.day) != date {
+    expect game.fate == :trading
+    pass_day_buying_bundles(edit game)
+  }
 }
