@@ -4,6 +4,7 @@ import ./calendar { Day, Month }
 import ./commissions { Commission, Outcome }
 import ./folk { Person }
 import ./game { Game }
+import ./market { Lot }
 import ./soles { Grade, Make }
 import ./walker { Walker }
 
@@ -66,6 +67,25 @@ pub fn would_restock(town: Game) -> Bool { needs_bundles(town) and is_shelf_shor
 // The town has no luck in it, so playing on in a copy tells exactly what will happen if you change
 // nothing. Only a shop that needs bundles is taken to buy them.
 pub fn look_ahead(take town: Game) -> Outlook {
+  spec orders = old town.orders
+  claim result.assumes_bundles == (orders.takes_jobs and not orders.rushes_leather)
+
+  // It makes no move for you but to buy a bundle, when that's assumed and you have under 6 leather.
+  claim before Game.play(played, move) {
+    move == :buy_leather(:bundle)
+      and played.shop.leather < 6
+      and orders.takes_jobs
+      and not orders.rushes_leather
+  }
+
+  // Each day passes under your own orders, and with no such bundle unbought that the till covers.
+  claim before Game.pass_day(played) {
+    played.orders == orders
+      and if orders.takes_jobs and not orders.rushes_leather and played.shop.leather < 6 {
+        played.shop.books.cash < Lot.bundle.price(played.month())
+      }
+  }
+
   end = calendar.first_day(first_month(town) + months_shown) - 1
   assumes_bundles = needs_bundles(town)
   if assumes_bundles { town.play(:order(:rush_leather(true))) }

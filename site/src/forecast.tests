@@ -55,6 +55,15 @@ fn town_on(day: Day, plan: Plan, lead: Int) -> Game {
   town
 }
 
+// With rushing ticked or jobs off, the forecast is for someone who buys no more leather.
+fn pass_day_as_foreseen(edit town: Game) {
+  if town.orders.rushes_leather or not town.orders.takes_jobs {
+    town.pass_day()
+  } else {
+    pass_day_buying_bundles(edit town)
+  }
+}
+
 // Plays on to the chart's end, and checks each bar and each pile against what happens.
 fn expect_the_chart_to_come_true(take town: Game) {
   outlook = look_ahead(town)
@@ -65,12 +74,9 @@ fn expect_the_chart_to_come_true(take town: Game) {
   var is_watched = town.walkers.map(walker => walker.ticket is none)
   var holes = List<Due>()
 
-  // With jobs off, the forecast is for someone who gets no more leather.
-  reorder_below = if town.orders.takes_jobs { 20 } else { 0 }
-  town.play(:order(:rush_leather(town.orders.takes_jobs)))
   while calendar.month_of(town.day + 1) <= chart[35].month and town.fate == :trading {
     makes = town.walkers.map(walker => walker.sole.make)
-    trade_until(edit town, town.day + 1, :side, reorder_below)
+    pass_day_as_foreseen(edit town)
     for i, walker in town.walkers {
       if is_watched[i] and (walker.ticket is not none or walker.sole.walked == 0) {
         holes.push(Due { person: walker.person, make: makes[i], day: town.day })
@@ -80,17 +86,13 @@ fn expect_the_chart_to_come_true(take town: Game) {
   }
 
   pages = town.shop.books.pages()
+  expect outlook.pages == pages
+  expect outlook.eviction == if town.fate == :evicted { some(town.day) } else { none }
   for column in chart {
-    // Leather by the side has its own price, so an eviction may come in another month.
-    if town.fate == :evicted and column.month > town.month() { break }
-    expect column.dues.sorted_by(due => (due.day, Int(due.person)))
-      == holes.filter(hole => calendar.month_of(hole.day) == column.month)
-    if outlook.eviction is some(day) and column.month > calendar.month_of(day) {
-      expect column.repairs is none
-    } else {
-      (foretold, page) = (outlook.pages[column.month], pages[column.month])
-      expect column.repairs == page.repairs
-      expect Page { ..foretold, leather: page.leather } == page
+    expect column.repairs == pages.get(column.month)?.repairs
+    if column.month <= town.month() {
+      expect column.dues.sorted_by(due => (due.day, Int(due.person)))
+        == holes.filter(hole => calendar.month_of(hole.day) == column.month)
     }
   }
 }
@@ -134,12 +136,22 @@ test "the books and any eviction come true for a cobbler who buys by the bundle"
   set_time_limit(2m)
   var town = town_on((year - 1) * 365 + day, plan, 0)
   town.play(:order(:take_jobs(true)))
-  outlook = look_ahead(town)
-  last_month = columns(town, outlook)[35].month
-  town.play(:order(:rush_leather(true)))
-  trade_until(edit town, calendar.first_day(last_month + 1) - 1, :bundle, 6)
-  expect outlook.pages == town.shop.books.pages()
-  expect outlook.eviction == if town.fate == :evicted { some(town.day) } else { none }
+  expect_the_chart_to_come_true(town)
+}
+
+// A steady trade seldom runs out of money, and a new shop that has been left alone often has.
+test "the chart comes true when the till can't always cover a bundle" (
+  plan: Plan,
+  days_buying: u8,
+  days_left_alone: DayOfYear,
+) {
+  set_time_limit(2m)
+  var town = Game()
+  adopt(edit town, plan)
+  town.play(:order(:take_jobs(true)))
+  for _ in 0..days_buying { pass_day_buying_bundles(edit town) }
+  pass_days(edit town, days_left_alone)
+  expect_the_chart_to_come_true(town)
 }
 
 fn eviction_foreseen(town: Game) -> Text? { look_ahead(town).eviction.map(calendar.date_text) }

@@ -237,6 +237,24 @@ test "with rushing ticked or jobs off, a commission ends as foreseen if you touc
   expect foretold is not none and game.commissions.past.last() == foretold
 }
 
+test "with jobs on and rushing unticked, a commission ends as foreseen if you buy bundles" (
+  opening: Opening,
+) {
+  set_time_limit(2m)
+  var game = opening.town()
+  game.play(:order(:take_jobs(true)))
+  game.play(:accept_commission)
+
+  outlook = forecast.look_ahead(game)
+  foretold = forecast.prospect(game, outlook)
+  while game.commissions.current is not none {
+    expect forecast.prospect(game, outlook) == foretold
+    helpers.pass_day_buying_bundles(edit game)
+  }
+
+  expect foretold is not none and game.commissions.past.last() == foretold
+}
+
 test "the town fares just as it would if the commission's leather had been thrown away" (
   opening: Opening,
   rushes: Bool,
