@@ -41,7 +41,7 @@ test "a near eviction comes before his welcome, but after a stalled bench and an
   expect advice_after(ruinous, 0) == :eviction
 
   var stalled = game_with([:buy_tool(:press), :order(:charge(1))] + fitting(:job, :heirloom))
-  pass_days(edit stalled, 29)
+  pass_days(edit stalled, 33)
   var overdrawn = game_with(ruinous)
   pass_days(edit overdrawn, 30)
   for (town, said) in [(stalled, Advice.no_leather), (overdrawn, Advice.in_debt)] {

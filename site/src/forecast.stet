@@ -61,7 +61,8 @@ fn needs_bundles(town: Game) -> Bool { town.orders.takes_jobs and not town.order
 
 fn is_shelf_short(town: Game) -> Bool { town.shop.leather < Grade.heirloom.leather }
 
-// The outlook buys leather here. You may not, and then the days go otherwise than it foresaw.
+// The outlook buys a bundle here, if the till covers one. You may not, and then the days go
+// otherwise than it foresaw.
 pub fn would_restock(town: Game) -> Bool { needs_bundles(town) and is_shelf_short(town) }
 
 // The town has no luck in it, so playing on in a copy tells exactly what will happen if you change
@@ -87,11 +88,9 @@ pub fn look_ahead(take town: Game) -> Outlook {
   }
 
   end = calendar.first_day(first_month(town) + months_shown) - 1
-  assumes_bundles = needs_bundles(town)
-  if assumes_bundles { town.play(:order(:rush_leather(true))) }
   var clear_days = List<Day>()
   while town.day < end and town.fate == :trading {
-    if assumes_bundles and is_shelf_short(town) { town.play(:buy_leather(:bundle)) }
+    if would_restock(town) { town.play(:buy_leather(:bundle)) }
     town.pass_day()
     if town.was_clear { clear_days.push(town.day) }
   }
@@ -100,7 +99,7 @@ pub fn look_ahead(take town: Game) -> Outlook {
     pages: town.shop.books.pages(),
     clear_days,
     eviction: if town.fate == :evicted { town.day } else { none },
-    assumes_bundles,
+    assumes_bundles: needs_bundles(town),
   }
 }
 

@@ -36,8 +36,8 @@ test "the forecast answers a change of price at once" {
 }
 
 test "the bars and the totals are those of the town when it's played on" {
-  var town = helpers.game_with([:order(:rush_leather(true)), :order(:charge(22))])
-  helpers.pass_days(edit town, 729)
+  var town = helpers.game_with([:order(:charge(22))])
+  helpers.buy_bundles_to(edit town, "31 March, Year 2")
   repairs = town.shop.books.pages().map(page => page.repairs)
 
   tab = open_tab("/")
@@ -107,8 +107,7 @@ test "the forecast takes in the customers who were lost while the shelf was bare
   // This is the most that May can still bring, with leather from now on.
   var town = helpers.game_with([])
   helpers.pass_days(edit town, 56)
-  town.play(:order(:rush_leather(true)))
-  helpers.pass_days(edit town, 4)
+  helpers.buy_bundles_to(edit town, "31 May, Year 1")
   tab.hover(css("#month-1"))
   expect tab.has_text(
     css("#reading"),
@@ -402,4 +401,21 @@ test "a commission's mark slides off the chart with its months" {
   town.pass_day()
   tab.store(:unsent, "lease", `{"town":` + json.encode(town) + "}")
   expect tab.count(css(".span")) == 0
+}
+
+test "the forecast buys nothing for you, and gives up on leather once the till can't cover it" {
+  set_time_limit(2m)
+  var town = game.Game()
+  helpers.pass_to(edit town, "27 February, Year 1")
+  tab = open_tab("/")
+  tab.store(:unsent, "lease", `{"town":` + json.encode(town) + "}")
+  expect tab.texts(css("#till, #leather")) == ["$60", "0"]
+  expect tab.texts(css("#reading b"))[0] != "$0 for 0 repairs"
+
+  // February's rent takes the last of the money.
+  tab.click("Play")
+  test_tabs.wait(500ms)
+  expect tab.texts(css("#date, #till, #leather")) == ["28 February, Year 1", "$0", "0"]
+  expect tab.texts(css("#reading b")) == ["$0 for 0 repairs", "$0 for 0 repairs"]
+  expect tab.has_text(css("#reading strong"), "evicted on 31 August, Year 2.")
 }
