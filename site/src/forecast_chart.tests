@@ -245,12 +245,61 @@ test "someone who only sells promises is warned at once of the day that they're 
   expect tab.texts(css("#date, dialog h2")) == ["28 February, Year 3", "Given the boot"]
 }
 
-test "unticking the rush brings back the forecast that assumes bundles" {
+const if_bundles = "If you buy a bundle whenever you have under 6 leather and can afford it,"
+
+test "the line and the key say that they count on bundles, except while rushing is ticked" {
+  said = [
+    "Your repairs, if you buy bundles",
+    "{if_bundles} these 12 months bring $2,196 for 122 repairs, and the year after $1,674 for 93 repairs.",
+  ]
+  words = css(".key span:has(.trade), #reading")
   tab = open_tab("/")
+  expect tab.texts(words) == said
+
   tab.click("Supplies")
-  for _ in 0..2 { tab.click("Rush leather when I run out") }
+  tab.click("Rush leather when I run out")
+  expect tab.texts(words)[0] == "Your repairs, if nothing changes"
+  expect tab.texts(words)[1].starts_with("As things stand, these 12 months bring ")
+
+  tab.click("Rush leather when I run out")
+  expect tab.texts(words) == said
+}
+
+test "someone who sells only promises, with jobs left on, is told what keeps them from eviction" {
+  town = helpers.game_with(
+    [:order(:charge(60)), :order(:offer_promise(true))] + helpers.fitting(:promise, :nailed)
+  )
+  figures =
+    "these 12 months bring $3,090 for 200 repairs, and the year after $2,720 for 160 repairs."
+  tab = open_tab("/")
+  tab.store(:unsent, "lease", `{"town":` + json.encode(town) + "}")
+  expect tab.texts(css("#reading")) == ["{if_bundles} {figures}"]
+
+  tab.click("Prices")
+  tab.click("Charge by the job")
   expect tab.texts(css("#reading")) == [
-    "As things stand, these 12 months bring $2,196 for 122 repairs, and the year after $1,674 for 93 repairs.",
+    "As things stand, {figures} If you change nothing and buy no more leather, you'll be evicted on 28 February, Year 3.",
+  ]
+}
+
+test "the chart and Crispin both warn of an eviction that the bundles won't prevent" {
+  warning = "Even if you buy bundles while you can, you'll be evicted on 31 December, Year 3."
+  var town = game.Game()
+  helpers.buy_bundles_to(edit town, "1 June, Year 3")
+  tab = open_tab("/")
+  tab.store(:unsent, "lease", `{"town":` + json.encode(town) + "}")
+  for target in ["Supplies", "Buy the treadle machine for $400", "Prices"] { tab.click(target) }
+  tab.type("A repair", "42")
+  expect tab.texts(css("#reading")) == [
+    "{if_bundles} these 12 months bring $84 for 2 repairs, and the year after $0 for 0 repairs. {warning}",
+  ]
+
+  // Crispin speaks of one only when it's near, and nothing else is more urgent.
+  var dear = helpers.game_with([:order(:charge(150))])
+  helpers.pass_to(edit dear, "1 September, Year 1")
+  tab.store(:unsent, "lease", `{"town":` + json.encode(dear) + "}")
+  expect tab.texts(css("#advice")) == [
+    "Even if you buy bundles while you can, you'll be evicted on 28 February, Year 1. Look to your prices, your soles and what you pay for leather.",
   ]
 }
 
