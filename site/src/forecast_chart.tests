@@ -468,3 +468,44 @@ test "the forecast buys nothing for you, and gives up on leather once the till c
   expect tab.texts(css("#reading b")) == ["$0 for 0 repairs", "$0 for 0 repairs"]
   expect tab.has_text(css("#reading strong"), "evicted on 31 August, Year 2.")
 }
+
+// The player here knows nothing of when bundles are assumed, and goes only by the page's words.
+test "whoever does just what the line under the chart says gets just what it says" {
+  set_time_limit(2m)
+  var town = helpers.game_with([:order(:rush_leather(each(false, true)))])
+  helpers.adopt(edit town, helpers.Plan {
+    ..helpers.mixed_plan,
+    offer: each(helpers.Offer.all),
+    job_rate: each(helpers.Rate.cheap, helpers.Rate.firm),
+    tools: [false; 5],
+  })
+
+  tab = open_tab("/")
+  tab.store(:unsent, "lease", `{"town":` + json.encode(town) + "}")
+  line = tab.texts(css("#reading"))[0]
+  buys = line.starts_with(if_bundles)
+  expect buys or line.starts_with("As things stand,")
+
+  for _ in 0..3 * 365 - 1 {
+    if buys { helpers.pass_day_buying_bundles(edit town) } else { town.pass_day() }
+  }
+
+  pages = town.shop.books.pages()
+  years = [0, 12].map(from => books.total(pages[min(from, pages.size)..min(from + 12, pages.size)]))
+  expect tab.texts(css("#reading b"))
+    == years.map(year => "{dollars(year.jobs + year.fees)} for {year.repairs} repairs")
+
+  (key, premise) = if buys {
+    ("if you buy bundles", "Even if you buy bundles while you can")
+  } else {
+    ("if nothing changes", "If you change nothing and buy no more leather")
+  }
+
+  expect tab.texts(css(".key span:has(.trade)")) == ["Your repairs, {key}"]
+  expect tab.texts(css("#reading strong")).first()
+    == if town.fate == :evicted {
+      some("{premise}, you'll be evicted on {calendar.date_text(town.day)}.")
+    } else {
+      none
+    }
+}
