@@ -105,7 +105,7 @@ pub fn look_ahead(take town: Game) -> Outlook {
 
 pub fn Outlook.warning(self) -> Text? {
   premise = if @assumes_bundles {
-    "Even if you keep leather in stock by the bundle"
+    "Even if you buy bundles while you can"
   } else {
     "If you change nothing and buy no more leather"
   }

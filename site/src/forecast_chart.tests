@@ -5,6 +5,8 @@ import ./helpers
 
 with test_tabs
 
+const if_bundles = "If you buy a bundle whenever you have under 6 leather and can afford it,"
+
 fn run_past_commissions(tab: test_tabs.BrowserTab) {
   tab.click("Commissions")
   tab.click("Stop the clock when one opens")
@@ -30,9 +32,8 @@ test "the forecast answers a change of price at once" {
   tab.type("A repair", "150")
   expect tab.texts(css(".spell")) == ["Drought, 11 months"]
   expect tab.texts(css("#reading b")) == ["$0 for 0 repairs", "$0 for 0 repairs"]
-  expect tab.texts(css("#reading strong")) == [
-    "Even if you keep leather in stock by the bundle, you'll be evicted on 28 February, Year 1.",
-  ]
+  expect tab.texts(css("#reading strong"))
+    == ["Even if you buy bundles while you can, you'll be evicted on 28 February, Year 1."]
 }
 
 test "the bars and the totals are those of the town when it's played on" {
@@ -155,7 +156,7 @@ test "a month's figures can be read from the keyboard" {
   expect tab.has_text(css("#reading"), "June, Year 1: 15 repairs expected.")
 
   tab.press("tab")
-  expect tab.has_text(css("#reading"), "As things stand")
+  expect tab.has_text(css("#reading"), if_bundles)
 }
 
 fn steady_town(day: Int) -> game.Game {
@@ -244,8 +245,6 @@ test "someone who only sells promises is warned at once of the day that they're 
   test_tabs.wait(28s)
   expect tab.texts(css("#date, dialog h2")) == ["28 February, Year 3", "Given the boot"]
 }
-
-const if_bundles = "If you buy a bundle whenever you have under 6 leather and can afford it,"
 
 test "the line and the key say that they count on bundles, except while rushing is ticked" {
   said = [
