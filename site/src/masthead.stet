@@ -46,6 +46,7 @@ view ClockControls() {
       }
     </div>
     <button
+      class="next"
       data-tip="Skips ahead until someone comes in, or by {session.longest_skip} days"
       disabled={session.is_over}
       on.click={session.skip_to_customer()}
