@@ -1,4 +1,6 @@
+import json
 import test_tabs { BoundingBox, BrowserTab, css, open_tab }
+import ./helpers
 
 with test_tabs
 
@@ -34,4 +36,96 @@ test "the middle of a coat opens its owner's card, though a neighbor stands clos
     point_at(tab, map, middle(tab.bounding_box(css("#walker-{id} .coat"))))
     expect name_on_card(tab) == title
   }
+}
+
+fn title(person: Person) -> Text { "{person.full_name}, {person.trade}" }
+
+fn is_within(spot: Spot, margin: F64, box: BoundingBox) -> Bool {
+  box.x - margin <= spot.x <= box.x + box.width + margin
+    and box.y - margin <= spot.y <= box.y + box.height + margin
+}
+
+// The boxes round all that's drawn of each walker, from the hindmost to the foremost.
+fn drawings(tab: BrowserTab) -> List<(Person, List<BoundingBox>)> {
+  parts = ":is(.coat, .head, .legs, .tread, .puddle, .umbrella)"
+  Person.all.map(person => (person, tab.bounding_boxes(css("#walker-{person.name} {parts}"))))
+}
+
+// A box leaves out the width of a line, which is under two pixels on each side.
+fn drawn_near(spot: Spot, margin: F64, walkers: [(Person, List<BoundingBox>)]) -> List<Person> {
+  near = walkers.filter(((_, boxes)) => boxes.any(box => is_within(spot, margin + 2.0, box)))
+  near.map(((person, _)) => person)
+}
+
+// On the first day everyone is in the street. The other town has a long queue, and umbrellas.
+fn open_town(is_queuing: Bool) -> BrowserTab {
+  tab = open_tab("/")
+  tab.resize(1_400, 900)
+  if is_queuing {
+    var town = helpers.game_with(
+      helpers.promises_only + [:buy_tool(:press)] + helpers.fitting(:promise, :heirloom)
+    )
+    helpers.pass_days(edit town, 60)
+    tab.store(:unsent, "lease", `{"town":` + json.encode(town) + "}")
+    expect tab.count(css(".queuing")) == 27
+  }
+
+  tab
+}
+
+test "in a crowd, the name and the card are those of whoever is drawn in front" {
+  set_time_limit(3m)
+  (is_queuing, part) = each((false, ".coat"), (true, ".head"))
+  tab = open_town(is_queuing)
+  (map, walkers) = (tab.bounding_box(css(".walkers")), drawings(tab))
+  var tried = 0
+  for i, box in tab.bounding_boxes(css(".figure {part}")) {
+    // This leaves out anyone who has nobody close in front, or may be hidden at this spot.
+    (spot, in_front) = (middle(box), walkers[i + 1..])
+    if drawn_near(spot, 12.0, in_front).is_empty() { continue }
+    if not drawn_near(spot, 0.0, in_front).is_empty() { continue }
+
+    point_at(tab, map, spot)
+    test_tabs.wait(400ms)
+    expect tab.texts(test_tabs.role(:tooltip)) == [title(walkers[i].0)]
+    expect name_on_card(tab) == title(walkers[i].0)
+    tried += 1
+  }
+
+  expect tried >= 10
+}
+
+test "the ground just beside someone opens a card of theirs or a neighbor's, and a field none" {
+  set_time_limit(2m)
+  tab = open_town(each(false, true))
+  (map, walkers) = (tab.bounding_box(css(".walkers")), drawings(tab))
+  for person in [Person.mabel, :rufus, :agnes] {
+    coat = tab.bounding_box(css("#walker-{person.name} .coat"))
+    spot = Spot { x: coat.x - 3.0, y: middle(coat).y }
+    point_at(tab, map, spot)
+    test_tabs.wait(400ms)
+    [name] = tab.texts(test_tabs.role(:tooltip)) else panic("no name shows")
+    expect drawn_near(spot, 6.0, walkers).map(title).has(name) and name_on_card(tab) == name
+  }
+
+  tab.point_at(css(".walkers"), 480.0, 20.0)
+  expect name_on_card(tab) is none
+}
+
+test "a click opens the card of a walker who takes a step between the press and the release" {
+  set_time_limit(2m)
+  tab = open_town(false)
+  walkers = drawings(tab)
+  (person, boxes) = walkers.first_where(((person, boxes)) => {
+    person.gait() != :light and drawn_near(middle(boxes[0]), 20.0, walkers) == [person]
+  }) else panic("nobody walks alone")
+
+  tab.click("Play")
+  coat = tab.bounding_box(css("#walker-{person.name} .coat"))
+  point_at(tab, tab.bounding_box(css(".walkers")), middle(coat))
+  tab.pointer_down()
+  test_tabs.wait(150ms)
+  expect not is_within(middle(coat), 0.0, tab.bounding_box(css("#walker-{person.name} .coat")))
+  tab.pointer_up()
+  expect tab.texts(css("dialog h2")) == [title(person)]
 }
