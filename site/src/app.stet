@@ -36,6 +36,6 @@ view Page() {
     }
     <dialog.ConfirmDialog/>
     <toasts.ToastList/>
-    <tooltips.Tooltips/>
+    <tooltips.Tooltips popup_class="tip"/>
   </div>
 }

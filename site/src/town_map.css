@@ -20,9 +20,10 @@
 .head { fill: var(--skin); }
 .hair { fill: var(--hair); }
 .coat { fill: var(--sole); stroke: #3a221890; stroke-width: 0.8; }
-.figure { cursor: pointer; }
-.reach { fill: transparent; }
-.figure:hover .reach { fill: #fffb; }
+.figure, .reach { cursor: pointer; }
+.reach { fill: none; pointer-events: fill; }
+.glow { fill: none; pointer-events: none; }
+.reach:hover, .figure:hover .glow { fill: #fffb; }
 .puddle { fill: var(--rain); opacity: 0.55; }
 .umbrella { fill: #ffd23e; stroke: #6b4a12; stroke-linejoin: round; }
 .tread { stroke: #3a221830; stroke-width: 2.6; }

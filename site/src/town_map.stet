@@ -11,6 +11,11 @@ import ./words { dollars, make_class }
 pub view TownMap() {
   live season = calendar.name_of(session.month).season
   live line = session.town.jobs().map(job => job.person)
+  live spots = Person.all.map(person => match @line.find(person) {
+    some(place) => routes.queue_spot(place, @line.size)
+    none => routes.walking_spot(person, session.stride)
+  })
+
   live commission = session.town.commissions.current
 
   <section class="panel town" aria-label="The town">
@@ -29,8 +34,9 @@ pub view TownMap() {
     >
       <text id="nicks-price" x="648" y="236">"Only {dollars(session.town.nicks_price)}!"</text>
       if @commission is some(begun) { <Banner commission={begun}/> }
+      for person in Person.all { <Reach person={person} spot={@spots[Int(person)]}/> }
       for person in Person.all {
-        <Figure person={person} place={@line.find(person)} line_length={@line.size}/>
+        <Figure person={person} spot={@spots[Int(person)]} is_queuing={@line.has(person)}/>
       }
       <Payments/>
     </svg>
@@ -51,27 +57,46 @@ fn banner_label(commission: Commission?) -> Text {
   ", which has made {words.pairs_text(begun)} for {begun.buyer().label.lower_ascii()}"
 }
 
-// The Townsfolk table opens the same cards from the keyboard.
-view Figure(person: Person, place: Size?, line_length: Size) {
+fn name_tag(person: Person) -> Text { "{person.full_name}, {person.trade}" }
+
+// The ground round a walker opens their card too. All of these lie behind all the figures, so none
+// can take a click from someone who's in sight.
+view Reach(person: Person, spot: Spot) {
+  <rect
+    class="reach"
+    x={(spot.x - 11.0).to_fixed(1)}
+    y={(spot.y - 30.0).to_fixed(1)}
+    width="22"
+    height="38"
+    rx="6"
+    data-tip={name_tag(person)}
+    role="presentation"
+    on.pointerdown={}
+    on.pointermove={}
+    on.click={session.show(:card(person))}
+  />
+}
+
+// The Townsfolk table opens the same cards from the keyboard. Here and in Reach, the two empty
+// handlers hold on to a press, so that it's a click even if the walker moves on meanwhile.
+view Figure(person: Person, spot: Spot, is_queuing: Bool) {
   live sole = session.town.walker(person).sole
   live has_promise = session.town.walker(person).promise is not none
-  live is_mid_step = place is none and routes.is_mid_step(person, session.stride)
-  live spot: Spot = match place {
-    some(number) => routes.queue_spot(number, line_length)
-    none => routes.walking_spot(person, session.stride)
-  }
+  live is_mid_step = not is_queuing and routes.is_mid_step(person, session.stride)
 
   <g
     id="walker-{person.name}"
     class="figure {make_class(@sole.make)} skin-{Int(person) * 7 % 4}"
-    class.queuing={place is not none}
-    transform="translate({@spot.x.to_fixed(1)} {@spot.y.to_fixed(1)})"
-    data-tip="{person.full_name}, {person.trade}"
+    class.queuing={is_queuing}
+    transform="translate({spot.x.to_fixed(1)} {spot.y.to_fixed(1)})"
+    data-tip={name_tag(person)}
     role="presentation"
+    on.pointerdown={}
+    on.pointermove={}
     on.click={session.show(:card(person))}
   >
-    <rect class="reach" x="-11" y="-30" width="22" height="38" rx="6"/>
-    if place is not none {
+    <rect class="glow" x="-11" y="-30" width="22" height="38" rx="6"/>
+    if is_queuing {
       <ellipse class="puddle" cy="1" rx="9" ry="3.5"/>
     } else {
       <path class="tread" d="M-8 4h16"/>

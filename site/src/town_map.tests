@@ -75,11 +75,12 @@ fn open_town(is_queuing: Bool) -> BrowserTab {
 
 test "in a crowd, the name and the card are those of whoever is drawn in front" {
   set_time_limit(3m)
-  (is_queuing, part) = each((false, ".coat"), (true, ".head"))
-  tab = open_town(is_queuing)
+  tab = open_town(each(false, true))
   (map, walkers) = (tab.bounding_box(css(".walkers")), drawings(tab))
   var tried = 0
-  for i, box in tab.bounding_boxes(css(".figure {part}")) {
+  for at, box in tab.bounding_boxes(css(".figure :is(.coat, .head)")) {
+    i = at / 2
+
     // This leaves out anyone who has nobody close in front, or may be hidden at this spot.
     (spot, in_front) = (middle(box), walkers[i + 1..])
     if drawn_near(spot, 12.0, in_front).is_empty() { continue }
@@ -128,4 +129,20 @@ test "a click opens the card of a walker who takes a step between the press and 
   expect not is_within(middle(coat), 0.0, tab.bounding_box(css("#walker-{person.name} .coat")))
   tab.pointer_up()
   expect tab.texts(css("dialog h2")) == [title(person)]
+}
+
+test "one walker's name doesn't keep the pointer from someone under it" {
+  set_time_limit(2m)
+  tab = open_town(true)
+  map = tab.bounding_box(css(".walkers"))
+  heads = tab.bounding_boxes(css(".queuing .head")).map(middle)
+  point_at(tab, map, heads.min_by(head => head.y.round().to_int() else 0) else panic("no queue"))
+  test_tabs.wait(400ms)
+  (first, tip) = (tab.texts(css(".tip")), tab.bounding_box(css(".tip")))
+
+  coats = tab.bounding_boxes(css(".queuing .coat")).map(middle)
+  point_at(tab, map, coats.first_where(coat => is_within(coat, 0.0, tip)) else panic("none under"))
+  test_tabs.wait(400ms)
+  second = tab.texts(css(".tip"))
+  expect second != first and second.first() == name_on_card(tab)
 }
