@@ -72,7 +72,7 @@ test "from 320 pixels up, with touch or a mouse, all that's in the bar is whole"
   set_time_limit(2m)
   is_touch = each(true, false)
   tab = open_window(320, 740, is_touch)
-  tab.store(:unsent, "lease", `{"town":` + json.encode(town_with_wide_figures()) + "}")
+  store(tab, town_with_wide_figures())
 
   // A scroll bar can leave 305 of the 320. The layout changes after 640 and 992.
   for width in [
@@ -93,5 +93,37 @@ test "from 320 pixels up, with touch or a mouse, all that's in the bar is whole"
   for name in tab_names {
     tab.click(role(:tab, name))
     expect not tab.overflows_horizontally(css("html"))
+  }
+}
+
+// It has to be wholly between the bar and the window's foot, unless it's too tall for that.
+fn expect_the_focus_in_sight(tab: BrowserTab, height: Int) {
+  (bar, box) = (tab.bounding_box(css(".masthead")), tab.bounding_box(css(":focus")))
+  (top, foot) = (max(0.0, bar.y + bar.height), F64(height))
+
+  // The page scrolls by whole pixels, and boxes needn't lie on them.
+  if box.height <= foot - top {
+    expect top - 1.0 < box.y and box.y + box.height < foot + 1.0
+  } else {
+    expect min(box.y + box.height, foot) - max(box.y, top) >= 20.0
+  }
+}
+
+fn store(tab: BrowserTab, town: Game) {
+  tab.store(:unsent, "lease", `{"town":` + json.encode(town) + "}")
+}
+
+test "Shift+Tab from Medals to Supplies never puts the focus behind the bar" {
+  set_time_limit(2m)
+  (width, height, date) = each((1_366, 657, "1 April, Year 1"), (800, 600, "21 April, Year 1"))
+  var town = Game()
+  helpers.pass_to(edit town, date)
+  tab = open_window(width, height, false)
+  store(tab, town)
+  for name in ["Supplies", "Medals"] { tab.click(role(:tab, name)) }
+  tab.scroll_by(role(:tab, "Medals"), 0.0, 5_000.0)
+  while not tab.is_focused(role(:tab, "Supplies")) {
+    tab.press("shift+tab")
+    expect_the_focus_in_sight(tab, height)
   }
 }
