@@ -66,4 +66,4 @@ dialog { background: var(--paper); color: var(--ink); }
 dialog > h2 + p { margin-top: 0.4rem; }
 
 /* A walker's name mustn't catch the pointer on its way to someone below. */
-body:has(.walkers:hover) .tip { pointer-events: none; }
+.desk:hover ~ .tip { pointer-events: none; }
