@@ -127,3 +127,41 @@ test "Shift+Tab from Medals to Supplies never puts the focus behind the bar" {
     expect_the_focus_in_sight(tab, height)
   }
 }
+
+// The bar has one, two or three rows in these, and would fill the last.
+test "in any window, whatever Tab or Shift+Tab comes to is in sight below the bar" {
+  set_time_limit(3m)
+  (width, height, is_touch, counter, records) = each(
+    (1_366, 400, false, "Soles", "Medals"),
+    (800, 600, false, "Prices", "Ledger"),
+    (667, 331, true, "Bench", "Medals"),
+    (320, 568, true, "Commissions", "Ledger"),
+    (700, 140, false, "Supplies", "Medals"),
+  )
+
+  var town = Game()
+  helpers.pass_days(edit town, 6)
+  tab = open_window(width, height, is_touch)
+  store(tab, town)
+  for name in [counter, records] { tab.press_in(role(:tab, name), "enter") }
+
+  tab.focus("How to play")
+  for (key, last) in [("tab", css(".records [role=tabpanel]")), ("shift+tab", "How to play")] {
+    tab.press(key)
+    while not tab.is_focused(last) {
+      expect_the_focus_in_sight(tab, height)
+      tab.press(key)
+    }
+  }
+}
+
+test "the arrows bring a tab or the chart back into sight, after you've scrolled it under the bar" {
+  set_time_limit(2m)
+  tab = open_window(800, 400, false)
+  start = each(role(:tab, "Bench"), css(".forecast svg"))
+  tab.press_in(start, "left")
+  tab.scroll_by(css(".masthead"), 0.0, tab.bounding_box(start).y - 20.0)
+  expect tab.bounding_box(start).y < 30.0
+  tab.press("right")
+  expect_the_focus_in_sight(tab, 400)
+}
