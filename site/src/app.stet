@@ -5,6 +5,7 @@ import widgets/toasts
 import widgets/tooltips
 import ./counter { Counter }
 import ./ending { Ending }
+import ./focus
 import ./forecast_chart { ForecastChart }
 import ./help { Help }
 import ./keys
@@ -22,7 +23,7 @@ view Page() {
     on.keydown={if @listener.press(event, keys.commands) is some(shortcut) { keys.run(shortcut) }}
   >
     <Masthead/>
-    <main class="desk">
+    <main class="desk" on.focusin={focus.keep_in_sight()}>
       <TownMap/>
       <Counter/>
       <ForecastChart/>

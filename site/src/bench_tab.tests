@@ -31,8 +31,9 @@ fn send(tab: BrowserTab, name: Str) { tab.click("Send to Nick: {name}") }
 fn queued(tab: BrowserTab) -> List<Text> { tab.texts(css(".job .link")) }
 fn sendable(tab: BrowserTab) -> List<Text> { tab.texts(css(".job:has(> button) .link")) }
 
+// They may be standing behind someone, where a pointer would open the other's card.
 fn card(tab: BrowserTab, person: Str) -> List<Text> {
-  tab.click(css("#walker-{person}"))
+  tab.fire_event(css("#walker-{person}"), "click")
   facts = tab.texts(css("dialog dd"))
   tab.click("Close")
   facts

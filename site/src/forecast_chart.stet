@@ -3,6 +3,7 @@ import widgets/list_keys
 import ./books { Page }
 import ./calendar { Day, Month }
 import ./commissions { Outcome }
+import ./focus
 import ./forecast { Column, Due, Overflow, Reach, Spell }
 import ./session
 import ./words { dollars, make_class }
@@ -44,6 +45,7 @@ pub view ForecastChart() {
 
     @pointed = to
     Window.scroll_into_view(to.id())
+    focus.keep_in_sight()
   }
 
   <section class="panel forecast" aria-label="Forecast">

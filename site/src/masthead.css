@@ -60,3 +60,8 @@ button.go, button.go:hover:enabled { background: var(--brass); color: var(--ink)
 @media (width < 22.5rem) {
   .date { align-items: baseline; display: flex; gap: 0.4rem; width: 100%; }
 }
+
+/* In a window this short, a bar that stayed would leave no room to see the focus. */
+@media (max-height: 15rem) {
+  .masthead { position: static; }
+}
