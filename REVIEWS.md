@@ -1,5 +1,7 @@
 # Reviews
 
+Bugs 1 to 4 below have since been fixed, and the forecast now says when it counts on bundles.
+
 ## 8 January 2027, at 3a88876
 
 Two bugs, and neither is in sending a pair to Nick. Both were seen on the built page, in Chromium.
