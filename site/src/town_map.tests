@@ -146,3 +146,23 @@ test "one walker's name doesn't keep the pointer from someone under it" {
   second = tab.texts(css(".tip"))
   expect second != first and second.first() == name_on_card(tab)
 }
+
+// A browser moves a tap toward whatever small thing nearby listens for a click.
+test "on a phone, a tap opens the card of whoever is under its middle, or else close by" {
+  set_time_limit(3m)
+  tab = test_tabs.open_blank_tab()
+  tab.add_touch_screen()
+  tab.resize(390, 900)
+  tab.visit("/")
+  map = tab.bounding_box(css(".walkers"))
+  scale = F64(routes.width) / map.width
+  for (person, aside) in [(Person.felix, 0.0), (:cyril, 0.0), (:fern, 0.0), (:dot, 9.0)] {
+    spot = middle(tab.bounding_box(css("#walker-{person.name} .coat")))
+    (x, y) = (spot.x.round() + aside - map.x, spot.y.round() - map.y)
+    tab.finger_down(css(".walkers"), x * scale, y * scale)
+    tab.finger_up()
+    expect tab.texts(css("dialog h2")) == [title(person)]
+    tab.press("escape")
+    test_tabs.wait(1s)
+  }
+}
