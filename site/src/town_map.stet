@@ -1,4 +1,5 @@
 // The town from above, with everyone out on their daily walk or queuing at your door.
+import browser
 import ./calendar
 import ./commissions { Commission }
 import ./folk { Person }
@@ -7,6 +8,10 @@ import ./scenery { Scenery }
 import ./session
 import ./soles { Grade }
 import ./words { dollars, make_class }
+
+// Who was under the middle of the finger at the last press. The browser may move a tap to a
+// neighbor, so this comes before the element that it clicks.
+var touched: Person? = none
 
 pub view TownMap() {
   live season = calendar.name_of(session.month).season
@@ -31,6 +36,9 @@ pub view TownMap() {
       viewBox="0 0 {routes.width} {routes.height}"
       role="img"
       aria-label="The town in {@season.name}, with {@line.size} waiting at your shop{banner_label(@commission)}"
+      on.pointerdown={
+        @touched = if event.touch { person_at(event.client_x, event.client_y) } else { none }
+      }
     >
       <text id="nicks-price" x="648" y="236">"Only {dollars(session.town.nicks_price)}!"</text>
       if @commission is some(begun) { <Banner commission={begun}/> }
@@ -59,6 +67,13 @@ fn banner_label(commission: Commission?) -> Text {
 
 fn name_tag(person: Person) -> Text { "{person.full_name}, {person.trade}" }
 
+fn person_at(x: F64, y: F64) -> Person? {
+  element = try document.element_from_point(x, y)?.closest("[data-tip]")
+  Person.all.first_where(person => element.get_attribute("data-tip") == name_tag(person))
+}
+
+fn open_card(clicked: Person) { session.show(:card(@touched else clicked)) }
+
 // The ground round a walker opens their card too. All of these lie behind all the figures, so none
 // can take a click from someone who's in sight.
 view Reach(person: Person, spot: Spot) {
@@ -73,7 +88,7 @@ view Reach(person: Person, spot: Spot) {
     role="presentation"
     on.pointerdown={}
     on.pointermove={}
-    on.click={session.show(:card(person))}
+    on.click={open_card(person)}
   />
 }
 
@@ -93,7 +108,7 @@ view Figure(person: Person, spot: Spot, is_queuing: Bool) {
     role="presentation"
     on.pointerdown={}
     on.pointermove={}
-    on.click={session.show(:card(person))}
+    on.click={open_card(person)}
   >
     <rect class="glow" x="-11" y="-30" width="22" height="38" rx="6"/>
     if is_queuing {
