@@ -1,6 +1,6 @@
-import json
 import test_tabs { css, open_tab, wait }
 import ./helpers
+import ./page_helpers { give_up_lease, open_with, store }
 
 with test_tabs
 
@@ -106,8 +106,7 @@ test "whatever the pointer can find out in the two drawings, so can the keys" {
   set_time_limit(2m)
   var town = helpers.game_with([:order(:rush_leather(true)), :order(:charge(26))])
   helpers.pass_days(edit town, 300)
-  tab = open_tab("/")
-  tab.store(:unsent, "lease", `{"town":` + json.encode(town) + "}")
+  tab = open_with(town)
 
   // By now the chart has slid along to begin with July.
   var readings = List<Text>()
@@ -136,7 +135,7 @@ test "a payment floats up in a new lease, though the saved one had it too" {
   tab.reload()
   expect tab.count(css(".payment")) == 0
 
-  for target in ["How to play", "Start over", "Give it up"] { tab.click(target) }
+  give_up_lease(tab)
   for _ in 0..3 { tab.click("Next customer") }
   expect tab.texts(css(".payment")) == ["+$18"]
 }
@@ -146,13 +145,11 @@ test "however a tab came by its town, just the payments since then float up" {
   for _ in 0..2 {
     match each("reload", "start over", "another tab") {
       "reload" => tab.reload()
-      "start over" => for target in ["How to play", "Start over", "Give it up"] {
-        tab.click(target)
-      }
+      "start over" => give_up_lease(tab)
       else => {
         var town = helpers.game_with([])
         helpers.pass_days(edit town, 4)
-        tab.store(:unsent, "lease", `{"town":` + json.encode(town) + "}")
+        store(tab, town)
       }
     }
 

@@ -1,31 +1,8 @@
-import json
 import test_tabs { BrowserTab, css, open_tab, wait }
 import ./helpers { game_with, late_school, pass_to }
+import ./page_helpers { open_on, play_to }
 
 with test_tabs
-
-fn open_with(town: Game) -> BrowserTab {
-  tab = open_tab("/")
-  tab.store(:unsent, "lease", `{"town":` + json.encode(town) + "}")
-  tab
-}
-
-fn open_on(date: Str, take town: Game = Game()) -> BrowserTab {
-  pass_to(edit town, date)
-  open_with(town)
-}
-
-// At a stroll, no frame passes two days.
-fn play_to(tab: BrowserTab, date: Str) {
-  tab.set_frame_rate(4)
-  tab.click("Play")
-  while tab.texts(css("#date"))[0] != date {
-    expect tab.is_visible("Pause")
-    wait(250ms)
-  }
-
-  tab.click("Pause")
-}
 
 fn send(tab: BrowserTab, name: Str) { tab.click("Send to Nick: {name}") }
 fn queued(tab: BrowserTab) -> List<Text> { tab.texts(css(".job .link")) }

@@ -1,12 +1,12 @@
-import json
 import test_tabs { BrowserTab, css, open_tab }
 import ./game { Game }
 import ./helpers { heirloom_start, pass_days, pass_to, stitched_start }
+import ./page_helpers { sprint, store }
 
 with test_tabs
 
-fn show(tab: BrowserTab, town: Game) {
-  tab.store(:unsent, "lease", `{"town":` + json.encode(town) + "}")
+fn show_commissions(tab: BrowserTab, town: Game) {
+  store(tab, town)
   tab.click(test_tabs.role(:tab, "Commissions"))
 }
 
@@ -14,14 +14,6 @@ fn buy(tab: BrowserTab, labels: [Str]) {
   tab.click("Supplies")
   for label in labels { tab.click(label) }
   tab.click("Commissions")
-}
-
-// Runs the clock for this long, at 40 days a second, unless it stops by itself.
-fn sprint(tab: BrowserTab, time: Duration) {
-  tab.set_frame_rate(4)
-  tab.click("Sprint")
-  tab.click("Play")
-  test_tabs.wait(time)
 }
 
 test "on the first day, it lists a year's commissions and all that you lack for each" {
@@ -58,7 +50,7 @@ test "on the first day, it lists a year's commissions and all that you lack for 
 test "the prospect answers a new tool, and an accepted commission shows its progress" {
   var town = stitched_start()
   tab = open_tab("/")
-  show(tab, town)
+  show_commissions(tab, town)
   expect tab.texts(css("#school .ready, #prospect"))
     == ["You lack nothing for it.", "If you accept today, you'd make 22 of 30 pairs, for $176."]
   tab.click("Accept")
@@ -67,7 +59,7 @@ test "the prospect answers a new tool, and an accepted commission shows its prog
 
   town.play(:accept_commission)
   pass_to(edit town, "1 May, Year 2")
-  show(tab, town)
+  show_commissions(tab, town)
   expect tab.has_text(css(".made"), "6 of 30 pairs made")
   expect tab.texts(css("#prospect")) == ["As things stand, you'll make 22 of 30 pairs, for $176."]
   buy(tab, ["Buy the treadle machine for $400"])
@@ -88,13 +80,13 @@ test "a buyer who was let down is said to offer nothing, until the year after ne
     ("1 April, Year 3", withheld),
   ] {
     pass_to(edit town, date)
-    show(tab, town)
+    show_commissions(tab, town)
     expect tab.texts(css(".verdict")) == [said]
   }
 
   expect tab.count(css(".accept, #prospect")) == 0
   pass_to(edit town, "1 April, Year 4")
-  show(tab, town)
+  show_commissions(tab, town)
   expect tab.count(css(".verdict")) == 0 and tab.count(css("#school .accept")) == 1
 }
 
@@ -107,7 +99,7 @@ test "with the railway's standing, you can't accept until you have the awl" {
   pass_to(edit town, "1 October, Year 2")
   town.play(:buy_leather(:bale))
   tab = open_tab("/")
-  show(tab, town)
+  show_commissions(tab, town)
   expect tab.texts(css("#railway .lacks li")) == ["Tool: the welting awl, at $100"]
   expect tab.is_disabled("Accept")
   buy(tab, ["Buy the welting awl for $100"])
@@ -121,7 +113,7 @@ test "with the railway's standing, you can't accept until you have the awl" {
   pass_to(edit town, "1 January, Year 2")
   town.play(:buy_leather(:bale))
   town.play(:buy_leather(:side))
-  show(tab, town)
+  show_commissions(tab, town)
   expect tab.texts(css("#prospect"))
     == ["If you accept today, you'd make 21 of 22 pairs, for $672."]
   expect not tab.is_disabled("Accept")
@@ -131,13 +123,13 @@ test "nothing is on offer on a quarter's last day, or after the lease" {
   var town = heirloom_start()
   pass_to(edit town, "31 December, Year 10")
   tab = open_tab("/")
-  show(tab, town)
+  show_commissions(tab, town)
   ended = "Your lease will have ended by then."
   expect tab.texts(css(".verdict")) == ["It's due today, so it's too late to accept.", ended, ended]
   expect tab.count(css(".accept, #prospect")) == 0 and tab.count(css("#guides .lacks")) == 1
 
   pass_days(edit town, 90)
-  show(tab, town)
+  show_commissions(tab, town)
   expect tab.texts(css(".verdict")) == List.filled(4, "The shop is shut.")
 }
 
@@ -146,7 +138,7 @@ test "an eviction that's foreseen shows in the prospect, and then in the outcome
   town.play(:accept_commission)
   town.play(:order(:charge(1)))
   tab = open_tab("/")
-  show(tab, town)
+  show_commissions(tab, town)
   buy(tab, ["Buy the sole press for $240", "Buy the treadle machine for $400"])
   expect tab.texts(css("#prospect, #reading strong")) == [
     "As things stand, you'll make 16 of 30 pairs before you're evicted, for $128.",
@@ -186,7 +178,7 @@ test "the stitched start stops by itself on 1 April, Year 2, before there's leat
   pass_to(edit town, "1 October, Year 1")
   town.play(:order(:charge(42)))
   tab = open_tab("/")
-  show(tab, town)
+  show_commissions(tab, town)
   sprint(tab, 10s)
   expect tab.texts(css(".masthead dd, .go"))
     == ["1 April, Year 2", "$1,111", "0", "47 of 80", "0", "Play"]
@@ -197,7 +189,7 @@ test "unticking the stop lets the clock run on, even after a reload, and Crispin
   var town = stitched_start()
   pass_to(edit town, "30 June, Year 2")
   tab = open_tab("/")
-  show(tab, town)
+  show_commissions(tab, town)
   expect tab.is_checked("Stop the clock when one opens")
   tab.click("Stop the clock when one opens")
   tab.reload()
@@ -212,7 +204,7 @@ test "Next customer stops as a commission opens too" {
   town.play(:buy_tool(:awl))
   pass_to(edit town, "29 September, Year 2")
   tab = open_tab("/")
-  show(tab, town)
+  show_commissions(tab, town)
   tab.click("Next customer")
   expect tab.texts(css("#date")) == ["1 October, Year 2"] and tab.count(css(".queuing")) == 0
 }
@@ -226,7 +218,7 @@ test "the clock doesn't stop for a buyer who was let down, until they return" {
     ("31 March, Year 3", "1 April, Year 4", "Play"),
   ] {
     pass_to(edit town, eve)
-    show(tab, town)
+    show_commissions(tab, town)
     tab.click("Play")
     test_tabs.wait(500ms)
     expect tab.texts(css("#date, .go")) == [date, button]

@@ -1,7 +1,7 @@
-import json
 import test_tabs { css, open_tab, wait }
 import ./game
 import ./helpers { game_with, pass_days }
+import ./page_helpers { open_with, store }
 
 with test_tabs
 
@@ -140,8 +140,7 @@ test "the chart of leather prices begins with this month" {
 test "Crispin warns of an eviction, with its date, once it's 180 days off" {
   var town = game_with([:order(:rush_leather(true))])
   pass_days(edit town, 244)
-  tab = open_tab("/")
-  tab.store(:unsent, "lease", `{"town":` + json.encode(town) + "}")
+  tab = open_with(town)
   expect tab.texts(css("#date")) == ["1 December, Year 1"]
   expect not tab.has_text(css("#advice"), "evicted")
 
@@ -153,24 +152,19 @@ test "Crispin warns of an eviction, with its date, once it's 180 days off" {
   ]
 }
 
-fn show(tab: test_tabs.BrowserTab, town: game.Game) {
-  tab.store(:unsent, "lease", `{"town":` + json.encode(town) + "}")
-}
-
 test "the bench, the diary and the shop's roof follow a commission from its start to its pay" {
   var town = helpers.stitched_start()
   town.play(:buy_tool(:lamp))
-  tab = open_tab("/")
-  show(tab, town)
+  tab = open_with(town)
   expect tab.count(css(".commission, #banner")) == 0
 
   town.play(:accept_commission)
-  show(tab, town)
+  store(tab, town)
   expect tab.texts(css(".diary li"))[0] == "1 Apr You agreed to make 30 pairs for the school"
   expect tab.texts(css("#banner")) == ["Boots: 0 of 30"]
 
   helpers.pass_to(edit town, "15 June, Year 2")
-  show(tab, town)
+  store(tab, town)
   expect tab.texts(css("#banner, .commission b, .commission small, .made")) == [
     "Boots: 29 of 30",
     "Boots for the school",
@@ -181,7 +175,7 @@ test "the bench, the diary and the shop's roof follow a commission from its star
     == "The town in summer, with 0 waiting at your shop, which has made 29 of 30 pairs for the school"
 
   town.pass_day()
-  show(tab, town)
+  store(tab, town)
   expect tab.texts(css("#banner, .commission"))
     == ["You finished all 30 pairs for the school on 16 June, and got $480."]
   expect tab.texts(css(".diary li")) == [
@@ -194,7 +188,7 @@ test "the bench, the diary and the shop's roof follow a commission from its star
   ]
 
   pass_days(edit town, 30)
-  show(tab, town)
+  store(tab, town)
   expect tab.count(css(".commission")) == 0
 }
 
@@ -217,8 +211,7 @@ test "the bench and the diary tell of a commission that was missed, or cut short
     town.play(:accept_commission)
     for move in moves { town.play(move) }
     helpers.pass_to(edit town, day)
-    tab = open_tab("/")
-    show(tab, town)
+    tab = open_with(town)
     expect tab.texts(css(".diary li"))[0] == line
     expect tab.texts(css("#banner, .commission")) == [outcome]
   }

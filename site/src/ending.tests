@@ -1,6 +1,6 @@
-import json
 import test_tabs { css, open_tab, wait }
 import ./helpers { fitting, game_with, pass_days, promises_only }
+import ./page_helpers { open_with, save_text, store_text }
 
 with test_tabs
 
@@ -35,8 +35,7 @@ test "a medal is announced once, and kept" {
 test "a promised pair that's on the bench at retirement comes off the fortune and the best" {
   var town = game_with(promises_only)
   pass_days(edit town, 3_648)
-  tab = open_tab("/")
-  tab.store(:unsent, "lease", `{"town":` + json.encode(town) + "}")
+  tab = open_with(town)
   tab.click("Next customer")
   expect tab.texts(css("#till, #nicks-price, .job button"))
     == ["$2,619", "Only $12!", "Ivan Petrov"]
@@ -56,8 +55,7 @@ test "promised pairs that are waiting at an eviction come off the fortune" {
       + fitting(:promise, :heirloom)
   )
   pass_days(edit town, 181)
-  tab = open_tab("/")
-  tab.store(:unsent, "lease", `{"town":` + json.encode(town) + "}")
+  tab = open_with(town)
   tab.click("Next customer")
   expect tab.texts(css("#date, #till, #nicks-price"))
     == ["30 September, Year 1", "−$391", "Only $12!"]
@@ -71,8 +69,7 @@ test "promised pairs that are waiting at an eviction come off the fortune" {
 test "a pair with a bill to pay costs nothing at closing" {
   var town = game_with([:order(:rush_leather(true))])
   pass_days(edit town, 424)
-  tab = open_tab("/")
-  tab.store(:unsent, "lease", `{"town":` + json.encode(town) + "}")
+  tab = open_with(town)
   tab.click("Next customer")
   expect tab.count(css(".job")) == 1 and tab.count(css("dialog .hint")) == 0
   expect tab.texts(css("dialog dd"))[0] == "−$322"
@@ -83,11 +80,12 @@ test "a pair whose promise has ended is paid for too, and a saved best stays as 
   pass_days(edit town, 2)
 
   // Few leases end like this, so the save is edited to leave Mabel's pair without its promise.
-  ended = json.encode(town)
+  ended = save_text(town)
+    .replace(`"town":`, `"best_fortune":380,"town":`)
     .replace(`"promise":{"signed":2,"fee":80,"was_used":true}`, `"promise":null`)
     .replace(`"trading"`, `"retired"`)
   tab = open_tab("/")
-  tab.store(:unsent, "lease", `{"best_fortune":380,"town":` + ended + "}")
+  store_text(tab, ended)
   tab.click("See the reckoning")
   expect tab.texts(css("dialog dd"))[0] == "$365"
   expect tab.texts(css("dialog .hint, #best")) == [
@@ -103,8 +101,7 @@ test "a commission that's unfinished at an eviction adds half price to the fortu
   town.play(:buy_tool(:treadle))
   town.play(:order(:charge(1)))
   helpers.pass_to(edit town, "30 May, Year 2")
-  tab = open_tab("/")
-  tab.store(:unsent, "lease", `{"town":` + json.encode(town) + "}")
+  tab = open_with(town)
   tab.click("Next customer")
   expect tab.texts(css("#date, #till, dialog h2")) == ["31 May, Year 2", "−$377", "Given the boot"]
   expect tab.texts(css("dialog dd"))[0] == "−$249"

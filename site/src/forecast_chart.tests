@@ -1,7 +1,7 @@
-import json
 import test_tabs { css, open_tab }
 import ./game
 import ./helpers
+import ./page_helpers { open_with, save_text, sprint, store, store_text }
 
 with test_tabs
 
@@ -168,8 +168,7 @@ fn steady_town(day: Int) -> game.Game {
 }
 
 test "the lease's last month isn't called a year" {
-  tab = open_tab("/")
-  tab.store(:unsent, "lease", `{"town":` + json.encode(steady_town(3_260)) + "}")
+  tab = open_with(steady_town(3_260))
   expect tab.texts(css("#date")) == ["7 March, Year 9"]
   expect tab.has_text(css("#reading"), ", and the 1 month left after that $")
 }
@@ -183,7 +182,7 @@ test "each total under the chart is for just the months that it names" {
   var town = steady_town(250)
   for month in 95..120 {
     helpers.pass_days(edit town, calendar.first_day(month) + 9 - town.day)
-    tab.store(:unsent, "lease", `{"town":` + json.encode(town) + "}")
+    store(tab, town)
     var from = month
     for i, total in tab.texts(css("#reading b")) {
       clause = tab.texts(css("#reading"))[0].split_text(", and ").list()[i]
@@ -239,10 +238,7 @@ test "someone who only sells promises is warned at once of the day that they're 
     == ["If you change nothing and buy no more leather, you'll be evicted on 28 February, Year 3."]
 
   run_past_commissions(tab)
-  tab.set_frame_rate(4)
-  tab.click("Sprint")
-  tab.click("Play")
-  test_tabs.wait(28s)
+  sprint(tab, 28s)
   expect tab.texts(css("#date, dialog h2")) == ["28 February, Year 3", "Given the boot"]
 }
 
@@ -270,8 +266,7 @@ test "someone who sells only promises, with jobs left on, is told what keeps the
   )
   figures =
     "these 12 months bring $3,090 for 200 repairs, and the year after $2,720 for 160 repairs."
-  tab = open_tab("/")
-  tab.store(:unsent, "lease", `{"town":` + json.encode(town) + "}")
+  tab = open_with(town)
   expect tab.texts(css("#reading")) == ["{if_bundles} {figures}"]
 
   tab.click("Prices")
@@ -285,8 +280,7 @@ test "the chart and Crispin both warn of an eviction that the bundles won't prev
   warning = "Even if you buy bundles while you can, you'll be evicted on 31 December, Year 3."
   var town = game.Game()
   helpers.buy_bundles_to(edit town, "1 June, Year 3")
-  tab = open_tab("/")
-  tab.store(:unsent, "lease", `{"town":` + json.encode(town) + "}")
+  tab = open_with(town)
   for target in ["Supplies", "Buy the treadle machine for $400", "Prices"] { tab.click(target) }
   tab.type("A repair", "42")
   expect tab.texts(css("#reading")) == [
@@ -296,7 +290,7 @@ test "the chart and Crispin both warn of an eviction that the bundles won't prev
   // Crispin speaks of one only when it's near, and nothing else is more urgent.
   var dear = helpers.game_with([:order(:charge(150))])
   helpers.pass_to(edit dear, "1 September, Year 1")
-  tab.store(:unsent, "lease", `{"town":` + json.encode(dear) + "}")
+  store(tab, dear)
   expect tab.texts(css("#advice")) == [
     "Even if you buy bundles while you can, you'll be evicted on 28 February, Year 1. Look to your prices, your soles and what you pay for leather.",
   ]
@@ -317,7 +311,7 @@ test "soles that give out after the chart's last month are counted beside it" {
     (365, "1 April, Year 2", 57, ["23 later in the lease"]),
     (2_920, "1 April, Year 9", 69, ["11 outlast the lease"]),
   ] {
-    tab.store(:unsent, "lease", `{"town":` + json.encode(heirloom_town(day)) + "}")
+    store(tab, heirloom_town(day))
     expect tab.texts(css("#date")) == [date]
     expect tab.count(css(".slab")) == piled
     expect tab.texts(css(".overflow")) == counts
@@ -337,8 +331,7 @@ test "all through the lease, each of the eighty is shown exactly once" {
   set_time_limit(2m)
   day = each(260, 500, 1_500, 2_400, 2_737, 2_738, 3_300, 3_600, 3_649)
   town = if each(false, true) { heirloom_town(day) } else { steady_town(day) }
-  tab = open_tab("/")
-  tab.store(:unsent, "lease", `{"town":` + json.encode(town) + "}")
+  tab = open_with(town)
   expect town.day == day
 
   counts = tab.texts(css(".overflow"))
@@ -353,8 +346,7 @@ test "all through the lease, each of the eighty is shown exactly once" {
 test "the counts can be read by the pointer, the keys and a screen reader" {
   later = "8 soles give out later in the lease: 0 of Nick's and 8 of yours (the miller, the florist, the carpenter and 5 more)."
   beyond = "4 soles outlast the lease: 0 of Nick's and 4 of yours (the lawyer, the hatter, the banker and 1 more)."
-  tab = open_tab("/")
-  tab.store(:unsent, "lease", `{"town":` + json.encode(heirloom_town(2_200)) + "}")
+  tab = open_with(heirloom_town(2_200))
   for reading in [later, beyond] {
     tab.hover(test_tabs.role(:img, reading))
     expect tab.texts(css("#reading")) == [reading]
@@ -371,8 +363,7 @@ test "the counts can be read by the pointer, the keys and a screen reader" {
 }
 
 test "a count that's larger than any month leaves the scale alone, and is no boom" {
-  tab = open_tab("/")
-  tab.store(:unsent, "lease", `{"town":` + json.encode(heirloom_town(365)) + "}")
+  tab = open_with(heirloom_town(365))
   expect tab.texts(css(".count, .overflow")) == ["0", "5", "10", "23 later in the lease"]
   expect tab.count(css(".spell-boom")) == 0
 }
@@ -382,7 +373,7 @@ test "on a phone, the counts can be read without scrolling the chart" {
   said = "After the chart's last month, 8 soles give out later in the lease, and 4 soles outlast the lease."
   tab = open_tab("/")
   tab.resize(1_400, 900)
-  tab.store(:unsent, "lease", `{"town":` + json.encode(heirloom_town(2_200)) + "}")
+  store(tab, heirloom_town(2_200))
   expect not tab.is_visible(said)
   tab.resize(360, 740)
   expect not tab.overflows_horizontally(css("html"))
@@ -397,7 +388,7 @@ test "a sole that gives out on the lease's last day is in it, and a day later ou
     heirloom = `"person":"agnes","sole":{"make":{"yours":"heirloom"},"walked":`
       + "{8_000_000 - days_left * 2_000}"
       + "}"
-    tab.store(:unsent, "lease", `{"town":` + json.encode(game.Game()).replace(sole, heirloom) + "}")
+    store_text(tab, save_text(game.Game()).replace(sole, heirloom))
     expect tab.texts(css(".overflow")) == [count]
   }
 }
@@ -417,8 +408,7 @@ fn span_box(tab: test_tabs.BrowserTab) -> (Text, Text) {
 
 test "an accepted commission is marked from that day to its end, and the takings leave it out" {
   var town = helpers.stitched_start()
-  tab = open_tab("/")
-  tab.store(:unsent, "lease", `{"town":` + json.encode(town) + "}")
+  tab = open_with(town)
   takings = tab.texts(css("#reading b"))
   expect tab.count(css(".span, .boots")) == 0
 
@@ -442,12 +432,11 @@ test "a commission's mark slides off the chart with its months" {
   var town = helpers.stitched_start()
   town.play(:accept_commission)
   helpers.pass_to(edit town, "31 December, Year 2")
-  tab = open_tab("/")
-  tab.store(:unsent, "lease", `{"town":` + json.encode(town) + "}")
+  tab = open_with(town)
   expect span_box(tab) == ("28", "24")
 
   town.pass_day()
-  tab.store(:unsent, "lease", `{"town":` + json.encode(town) + "}")
+  store(tab, town)
   expect tab.count(css(".span")) == 0
 }
 
@@ -455,8 +444,7 @@ test "the forecast buys nothing for you, and gives up on leather once the till c
   set_time_limit(2m)
   var town = game.Game()
   helpers.pass_to(edit town, "27 February, Year 1")
-  tab = open_tab("/")
-  tab.store(:unsent, "lease", `{"town":` + json.encode(town) + "}")
+  tab = open_with(town)
   expect tab.texts(css("#till, #leather")) == ["$60", "0"]
   expect tab.texts(css("#reading b"))[0] != "$0 for 0 repairs"
 
@@ -479,8 +467,7 @@ test "whoever does just what the line under the chart says gets just what it say
     tools: [false; 5],
   })
 
-  tab = open_tab("/")
-  tab.store(:unsent, "lease", `{"town":` + json.encode(town) + "}")
+  tab = open_with(town)
   line = tab.texts(css("#reading"))[0]
   buys = line.starts_with(if_bundles)
   expect buys or line.starts_with("As things stand,")

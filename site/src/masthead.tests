@@ -1,21 +1,13 @@
-import json
 import test_tabs { BrowserTab, css, role }
 import ./game { Game }
 import ./helpers
+import ./page_helpers { open_window, store }
 
 with test_tabs
 
 const tab_names: List<Text> = [
   "Soles", "Prices", "Supplies", "Commissions", "Bench", "Ledger", "Townsfolk", "Medals",
 ]
-
-fn open_window(width: Int, height: Int, is_touch: Bool) -> BrowserTab {
-  tab = test_tabs.open_blank_tab()
-  if is_touch { tab.add_touch_screen() }
-  tab.resize(width, height)
-  tab.visit("/")
-  tab
-}
 
 fn expect_the_clock_to_fit(tab: BrowserTab, width: Int) {
   buttons = tab.bounding_boxes(css(".clock button"))
@@ -107,10 +99,6 @@ fn expect_the_focus_in_sight(tab: BrowserTab, height: Int) {
   } else {
     expect min(box.y + box.height, foot) - max(box.y, top) >= 20.0
   }
-}
-
-fn store(tab: BrowserTab, town: Game) {
-  tab.store(:unsent, "lease", `{"town":` + json.encode(town) + "}")
 }
 
 test "Shift+Tab from Medals to Supplies never puts the focus behind the bar" {

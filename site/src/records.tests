@@ -1,6 +1,6 @@
-import json
 import test_tabs { css, open_tab }
 import ./helpers
+import ./page_helpers { open_with }
 
 with test_tabs
 
@@ -27,8 +27,7 @@ test "a commission's pay has its own heading, and its pairs aren't repairs" {
   town.play(:buy_tool(:lamp))
   town.play(:accept_commission)
   helpers.pass_days(edit town, 90)
-  tab = open_tab("/")
-  tab.store(:unsent, "lease", `{"town":` + json.encode(town) + "}")
+  tab = open_with(town)
   tab.click("Ledger")
   expect tab.texts(css(".records th"))[5] == "Commissions"
 

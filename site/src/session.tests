@@ -1,5 +1,7 @@
+import json
 import test_tabs { css, open_tab, wait }
 import ./helpers { Offer, Plan, adopt, game_with, mixed_plan, pass_days }
+import ./page_helpers { give_up_lease, open_with, play_to, sprint, store_text }
 
 with test_tabs
 
@@ -32,7 +34,7 @@ test "a second tab takes the lease over, and the first stops and follows it" {
 test "a save that's damaged, or whose books don't balance, gives a new lease" {
   cooked = json.encode(Save { town: Game() }).replace(`"cash":300`, `"cash":9000`)
   tab = open_tab("/")
-  tab.store(:unsent, "lease", each("not a lease", cooked))
+  store_text(tab, each("not a lease", cooked))
   tab.reload()
   expect cooked.contains("9000")
   expect tab.texts(css("#till")) == ["$300"]
@@ -42,7 +44,7 @@ test "a save that has someone twice gives a new lease" {
   sound = json.encode(Save { town: game_with([:buy_tool(:lamp)]) })
   tab = open_tab("/")
   for (save, till) in [(sound, "$240"), (sound.replace(`"agnes"`, `"mabel"`), "$300")] {
-    tab.store(:unsent, "lease", save)
+    store_text(tab, save)
     tab.reload()
     expect tab.texts(css("#till")) == [till]
   }
@@ -61,8 +63,7 @@ test "a finished lease is ranked, and its fortune outlasts the next one" {
     :order(:rush_leather(true)), :order(:offer_promise(true)), :order(:take_jobs(false)),
   ])
   pass_days(edit late, 3648)
-  tab = open_tab("/")
-  tab.store(:unsent, "lease", json.encode(Save { town: late }))
+  tab = open_with(late)
   tab.click("Next customer")
 
   late.pass_day()
@@ -86,12 +87,8 @@ test "whatever the shelf holds, the running forecast is the one that a reload wo
   var start = game_with([:order(:rush_leather(each(false, true)))])
   adopt(edit start, Plan { ..mixed_plan, offer: each(Offer.jobs, Offer.promises, Offer.both) })
   pass_days(edit start, each(0, 31, 64, 200))
-  tab = open_tab("/")
-  tab.store(:unsent, "lease", json.encode(Save { town: start }))
-  tab.set_frame_rate(4)
-  tab.click("Sprint")
-  tab.click("Play")
-  wait(800ms)
+  tab = open_with(start)
+  sprint(tab, 800ms)
 
   shown = tab.texts(css("#date, #reading, .spell"))
   tab.reload()
@@ -116,7 +113,7 @@ test "a lease that an earlier version saved goes on, and doesn't come back once 
   expect tab.texts(css("#date, #till, .won b"))
     == ["3 April, Year 1", "$240", "Money in your boots"]
 
-  for target in ["How to play", "Start over", "Give it up"] { tab.click(target) }
+  give_up_lease(tab)
   tab.reload()
   expect tab.texts(css("#date, #till, .won b")) == ["1 April, Year 1", "$300"]
   expect json.try_decode<Save>(tab.stored(:unsent, "lease") else "")?.best_fortune == 5_000
@@ -126,7 +123,7 @@ const new_lease_notice = "The saved game couldn't be read, so this is a new leas
 
 test "a damaged save is explained, until that's dismissed" {
   tab = open_tab("/")
-  tab.store(:unsent, "lease", "not a lease")
+  store_text(tab, "not a lease")
   tab.reload()
   expect tab.texts(css("#date, #till")) == ["1 April, Year 1", "$300"]
   expect tab.is_visible(new_lease_notice)
@@ -184,10 +181,9 @@ test "whatever is saved, there's a notice just when the newest save is lost, and
 test "however a save is damaged, an open tab keeps its lease, and the next visit is told" {
   sound = json.encode(Save { town: game_with([:buy_tool(:lamp)]) })
   tab = open_tab("/")
-  tab.store(:unsent, "lease", sound)
-  tab.store(
-    :unsent,
-    "lease",
+  store_text(tab, sound)
+  store_text(
+    tab,
     each("", "null", sound.first_bytes(sound.size / 2), sound.replace(`"cash":`, `"cash":1`)),
   )
   expect tab.texts(css("#till, .toast")) == ["$240"]
@@ -202,16 +198,16 @@ test "however a save is damaged, an open tab keeps its lease, and the next visit
 test "the notice doesn't go on naming a lease that has been replaced" {
   tab = open_tab("/")
   tab.store(:local, "lease", json.encode(Save { town: game_with([:buy_tool(:awl)]) }))
-  tab.store(:unsent, "lease", "not a lease")
+  store_text(tab, "not a lease")
   tab.reload()
   expect tab.is_visible(earlier_lease_notice)
 
-  for target in ["How to play", "Start over", "Give it up"] { tab.click(target) }
+  give_up_lease(tab)
   wait(1s)
   expect tab.is_visible(new_lease_notice) and tab.count(css(".toast")) == 1
 
   // After a crash, a sound save can come back like this, a moment after the page opens.
-  tab.store(:unsent, "lease", json.encode(Save { town: game_with([:buy_tool(:lamp)]) }))
+  store_text(tab, json.encode(Save { town: game_with([:buy_tool(:lamp)]) }))
   wait(1s)
   expect tab.texts(css("#till, .toast")) == ["$240"]
 }
@@ -219,22 +215,10 @@ test "the notice doesn't go on naming a lease that has been replaced" {
 // The version before commissions wrote this, on 1 April, Year 2, of the stitched start.
 const save_before_commissions: Str = embed "save_before_commissions.json"
 
-// At a stroll, no frame passes two days.
-fn play_to(tab: test_tabs.BrowserTab, date: Str) {
-  tab.set_frame_rate(4)
-  tab.click("Play")
-  while tab.texts(css("#date"))[0] != date {
-    expect tab.is_visible("Pause")
-    wait(250ms)
-  }
-
-  tab.click("Pause")
-}
-
 test "a lease from before commissions opens with no notice, and a reload midway changes nothing" {
   set_time_limit(2m)
   tab = open_tab("/")
-  tab.store(:unsent, "lease", save_before_commissions)
+  store_text(tab, save_before_commissions)
   tab.reload()
   wait(1s)
   expect tab.texts(css("#date, #till, #leather, .toast")) == ["1 April, Year 2", "$703", "150"]
@@ -272,7 +256,7 @@ test "a lease in which nothing is accepted goes just as it did before commission
 test "a pair can be sent to Nick in a lease that an older version saved" {
   set_time_limit(2m)
   tab = open_tab("/")
-  tab.store(:unsent, "lease", save_before_commissions)
+  store_text(tab, save_before_commissions)
   tab.click("Next customer")
   name = tab.texts(css(".job .link"))[0]
   tab.click("Send to Nick: {name}")

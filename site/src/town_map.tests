@@ -1,6 +1,6 @@
-import json
 import test_tabs { BoundingBox, BrowserTab, css, open_tab }
 import ./helpers
+import ./page_helpers { open_window, store }
 
 with test_tabs
 
@@ -66,7 +66,7 @@ fn open_town(is_queuing: Bool) -> BrowserTab {
       helpers.promises_only + [:buy_tool(:press)] + helpers.fitting(:promise, :heirloom)
     )
     helpers.pass_days(edit town, 60)
-    tab.store(:unsent, "lease", `{"town":` + json.encode(town) + "}")
+    store(tab, town)
     expect tab.count(css(".queuing")) == 27
   }
 
@@ -150,10 +150,7 @@ test "one walker's name doesn't keep the pointer from someone under it" {
 // A browser moves a tap toward whatever small thing nearby listens for a click.
 test "on a phone, a tap opens the card of whoever is under its middle, or else close by" {
   set_time_limit(3m)
-  tab = test_tabs.open_blank_tab()
-  tab.add_touch_screen()
-  tab.resize(390, 900)
-  tab.visit("/")
+  tab = open_window(390, 900, true)
   map = tab.bounding_box(css(".walkers"))
   scale = F64(routes.width) / map.width
   for (person, aside) in [(Person.felix, 0.0), (:cyril, 0.0), (:fern, 0.0), (:dot, 9.0)] {

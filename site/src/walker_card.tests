@@ -1,6 +1,6 @@
-import json
 import test_tabs { css, open_tab, wait }
 import ./helpers { game_with, pass_days }
+import ./page_helpers { open_with, store }
 
 with test_tabs
 
@@ -44,8 +44,7 @@ test "a card tells of a sole of yours, and a promise that went unused" {
     :order(:offer_promise(true)), :order(:take_jobs(false)), :order(:ask_fee(:light, 10)),
   ])
   pass_days(edit town, 368)
-  tab = open_tab("/")
-  tab.store(:unsent, "lease", `{"town":` + json.encode(town) + "}")
+  tab = open_with(town)
   tab.click(css("#walker-emil"))
 
   // His stitched soles were fitted on 7 April, and last 435 days at 4,600 steps a day.
@@ -57,7 +56,7 @@ test "a card tells of a sole of yours, and a promise that went unused" {
 
   // Kit's last 834 days, so the second year's promise buys nothing.
   pass_days(edit town, 365)
-  tab.store(:unsent, "lease", `{"town":` + json.encode(town) + "}")
+  store(tab, town)
   tab.click(css("#walker-kit"))
   expect tab.has_text(css("blockquote"), "I've paid for 1 year without needing you.”")
 }
@@ -81,7 +80,7 @@ test "a card picks the cobbler that its walker then does, around an unused promi
   var shown = List<Text>(), done = List<Text>()
   for eve in [732, 840] {
     pass_days(edit town, eve - town.day)
-    tab.store(:unsent, "lease", `{"town":` + json.encode(town) + "}")
+    store(tab, town)
     tab.click(css("#walker-kit"))
     shown.append(tab.texts(css(".chosen span")))
     town.pass_day()
@@ -99,8 +98,7 @@ test "a holder's card says when they'll choose, and that's the day that they do"
   pass_days(edit town, 2)
   town.play(:order(:offer_promise(false)))
   town.play(:order(:rush_leather(true)))
-  tab = open_tab("/")
-  tab.store(:unsent, "lease", `{"town":` + json.encode(town) + "}")
+  tab = open_with(town)
   tab.click(css("#walker-mabel"))
   expect tab.texts(css("#next-choice, .chosen span")) == [
     "They stay with you through 2 April, Year 2. This is how they'd choose when that promise ends, on 3 April, Year 2.",
