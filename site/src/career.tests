@@ -1,5 +1,5 @@
 import ./game { Move }
-import ./helpers { Plan, adopt, fitting, game_with, pass_days }
+import ./helpers { Plan, adopt, fitting, game_with, heirloom_town, pass_days }
 
 // Plays a whole lease. A move that can't be afforded yet is tried again each day.
 fn play_out(opening: [Move], later: [Move]) -> Game {
@@ -80,13 +80,8 @@ test "every promised repair is either made or paid for out of the fortune" (
 test "no medal comes free" { expect Medal.all.all(medal => not medal.is_earned(Game())) }
 
 test "heirlooms for all win the medals for being too good" {
-  var town = game_with(
-    [
-      :buy_tool(:press), :order(:offer_promise(true)), :order(:take_jobs(false)),
-      :order(:ask_fee(:light, 15)),
-    ] + fitting(:promise, :heirloom)
-  )
-  pass_days(edit town, 305)  // This is the last day of an idle January.
+  // This is the last day of an idle January.
+  town = heirloom_town(305, fees: [(:light, 15)])
   expect Medal.all.filter(medal => medal.is_earned(town))
     == [:first_pair, :popular, :umbrellas, :too_good, :overdue]
 }

@@ -1,5 +1,5 @@
 import test_tabs { css, open_tab, wait }
-import ./helpers { fitting, game_with, pass_days, promises_only }
+import ./helpers { game_with, heirloom_town, pass_days, promises_only }
 import ./page_helpers { open_with, save_text, store_text }
 
 with test_tabs
@@ -48,14 +48,7 @@ test "a promised pair that's on the bench at retirement comes off the fortune an
 }
 
 test "promised pairs that are waiting at an eviction come off the fortune" {
-  var town = game_with(
-    promises_only
-      + [:buy_tool(:press), :order(:ask_fee(:light, 15)), :order(:ask_fee(:middling, 25))]
-      + [:order(:ask_fee(:heavy, 40))]
-      + fitting(:promise, :heirloom)
-  )
-  pass_days(edit town, 181)
-  tab = open_with(town)
+  tab = open_with(heirloom_town(181, fees: [(:light, 15), (:middling, 25), (:heavy, 40)]))
   tab.click("Next customer")
   expect tab.texts(css("#date, #till, #nicks-price"))
     == ["30 September, Year 1", "−$391", "Only $12!"]

@@ -1,8 +1,8 @@
 import ./commissions { End }
 import ./game { Move }
 import ./helpers {
-  Plan, adopt, buy_bundles_to, fitting, game_with, mixed_plan, pass_day_buying_bundles, pass_days,
-  pass_to, stitched_start,
+  Plan, adopt, buy_bundles_to, game_with, heirloom_town, mixed_plan, pass_day_buying_bundles,
+  pass_days, pass_to, stitched_start,
 }
 import ./market { Lot }
 
@@ -248,10 +248,7 @@ test "the outlook sees an eviction coming, and has no months after it" {
 }
 
 test "heirloom soles schedule a boom and then a long drought" {
-  town = game_with(
-    [:buy_tool(:press), :order(:offer_promise(true)), :order(:take_jobs(false))]
-      + fitting(:promise, :heirloom)
-  )
+  town = heirloom_town(0)
   found = spells(columns(town, look_ahead(town)))
   expect found[0].trade == :boom
   expect found[1].trade == :drought and found[1].months() >= 10

@@ -1,6 +1,6 @@
 import test_tabs { css, open_tab }
 import ./game
-import ./helpers
+import ./helpers { heirloom_town }
 import ./page_helpers { open_with, save_text, sprint, store, store_text }
 
 with test_tabs
@@ -294,14 +294,6 @@ test "the chart and Crispin both warn of an eviction that the bundles won't prev
   expect tab.texts(css("#advice")) == [
     "Even if you buy bundles while you can, you'll be evicted on 28 February, Year 1. Look to your prices, your soles and what you pay for leather.",
   ]
-}
-
-fn heirloom_town(day: Int) -> game.Game {
-  var town = helpers.game_with(
-    helpers.promises_only + [:buy_tool(:press)] + helpers.fitting(:promise, :heirloom)
-  )
-  helpers.pass_days(edit town, day)
-  town
 }
 
 test "soles that give out after the chart's last month are counted beside it" {

@@ -2,7 +2,7 @@ import ./books { Page }
 import ./career
 import ./forecast
 import ./helpers {
-  Plan, adopt, fitting, game_with, pass_days, pass_to, promises_only, stitched_start,
+  Plan, adopt, fitting, game_with, heirloom_town, pass_days, pass_to, promises_only, stitched_start,
 }
 
 test "the mail carrier is the first customer, and the bench serves people in turn" {
@@ -207,8 +207,7 @@ data Opening { quarter: EarlyQuarter, day: DayOfQuarter, plan: Plan, means: Mean
 
 // A town on heirlooms that has just taken up the plan, and lacks nothing for the commission.
 fn Opening.town(self) -> Game {
-  var game = game_with(promises_only + [:buy_tool(:press)] + fitting(:promise, :heirloom))
-  pass_days(edit game, calendar.opening_day(@quarter) + @day)
+  var game = heirloom_town(calendar.opening_day(@quarter) + @day)
   game.play(:buy_tool(:awl))
   adopt(edit game, @plan)
   game.shop.leather = game.buyer().leather + @means.spare_leather

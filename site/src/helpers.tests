@@ -96,12 +96,17 @@ pub fn late_school() -> Game {
   game
 }
 
-// 1 July, Year 2, after fitting heirlooms under promise from the first day.
-pub fn heirloom_start() -> Game {
+// The town on this day, after fitting heirlooms under promise from the first, at these fees.
+pub fn heirloom_town(day: Int, fees: [(Gait, Tag)] = []) -> Game {
   var game = game_with(promises_only + [:buy_tool(:press)] + fitting(:promise, :heirloom))
-  pass_to(edit game, "1 July, Year 2")
+  for (gait, fee) in fees { game.play(:order(:ask_fee(gait, fee))) }
+  pass_days(edit game, day)
+  expect game.day == day
   game
 }
+
+// The same on 1 July, Year 2, as the quarry's commission opens.
+pub fn heirloom_start() -> Game { heirloom_town(456) }
 
 // Passes a day as the forecast counts on you to, with jobs on and rushing unticked.
 pub fn pass_day_buying_bundles(edit game: Game) {

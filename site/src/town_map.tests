@@ -1,5 +1,5 @@
-import test_tabs { BoundingBox, BrowserTab, css, open_tab }
-import ./helpers
+import test_tabs { BoundingBox, BrowserTab, css }
+import ./helpers { heirloom_town }
 import ./page_helpers { open_window, store }
 
 with test_tabs
@@ -25,8 +25,7 @@ fn name_on_card(tab: BrowserTab) -> Text? {
 
 test "the middle of a coat opens its owner's card, though a neighbor stands close" {
   set_time_limit(2m)
-  tab = open_tab("/")
-  tab.resize(1_400, 900)
+  tab = open_window(1_400, 900, false)
   map = tab.bounding_box(css(".walkers"))
   for (id, title) in [
     ("rufus", "Rufus Malt, brewer"),
@@ -59,14 +58,9 @@ fn drawn_near(spot: Spot, margin: F64, walkers: [(Person, List<BoundingBox>)]) -
 
 // On the first day everyone is in the street. The other town has a long queue, and umbrellas.
 fn open_town(is_queuing: Bool) -> BrowserTab {
-  tab = open_tab("/")
-  tab.resize(1_400, 900)
+  tab = open_window(1_400, 900, false)
   if is_queuing {
-    var town = helpers.game_with(
-      helpers.promises_only + [:buy_tool(:press)] + helpers.fitting(:promise, :heirloom)
-    )
-    helpers.pass_days(edit town, 60)
-    store(tab, town)
+    store(tab, heirloom_town(60))
     expect tab.count(css(".queuing")) == 27
   }
 
