@@ -1,6 +1,7 @@
 import test_tabs { BrowserTab, css, open_tab, wait }
-import ./helpers { game_with, late_school, pass_to }
-import ./page_helpers { open_on, play_to }
+import ./game { Move }
+import ./helpers { game_with, late_school, pass_days, pass_to, stitched_start }
+import ./page_helpers { open_on, open_with, play_to, store }
 
 with test_tabs
 
@@ -21,6 +22,28 @@ fn prospect(tab: BrowserTab) -> List<Text> {
   shown = tab.texts(css("#prospect b"))
   tab.click("Bench")
   shown
+}
+
+test "one repair is given its own sole, and is paid for when it's done" {
+  tab = open_tab("/")
+  expect tab.is_visible("The bench is clear. Every foot in town is dry.")
+  expect tab.is_visible("The next sole to go is the mail carrier's, in 2 days.")
+  tab.click("Next customer")
+  expect tab.texts(css(".job small")) == ["Pays $18 · just in"]
+  expect tab.texts(css("#workload")) == ["10 hours of work, at 8 a day"]
+  expect tab.texts(css(".job option"))[..3]
+    == ["Glued, 21 days", "Nailed, 42 days", "Stitched, 3 months"]
+
+  tab.type("Sole for Mabel Trott", "glued")
+  expect tab.texts(css("#workload")) == ["3 hours of work, at 8 a day"]
+  tab.click("Next customer")
+  expect tab.texts(css(".diary li"))[0] == "4 Apr Mabel Trott paid $18 for glued soles"
+  expect tab.texts(css("#till, #leather")) == ["$318", "59"]
+  expect tab.value("Sole for Ines Duarte") == "stitched"
+
+  tab.click("Next customer")
+  expect tab.texts(css(".progress")) == ["Stitched, 2 h to go"]
+  expect not tab.is_visible("Sole for Ines Duarte")
 }
 
 test "a pair that has just come in is sent to Nick, and its owner comes back without her pick" {
@@ -185,4 +208,69 @@ test "the forecast follows a sending at once" {
   after = tab.texts(css("#reading"))
   tab.reload()
   expect before != after and after == tab.texts(css("#reading"))
+}
+
+test "the bench, the diary and the shop's roof follow a commission from its start to its pay" {
+  var town = stitched_start()
+  town.play(:buy_tool(:lamp))
+  tab = open_with(town)
+  expect tab.count(css(".commission, #banner")) == 0
+
+  town.play(:accept_commission)
+  store(tab, town)
+  expect tab.texts(css(".diary li"))[0] == "1 Apr You agreed to make 30 pairs for the school"
+  expect tab.texts(css("#banner")) == ["Boots: 0 of 30"]
+
+  pass_to(edit town, "15 June, Year 2")
+  store(tab, town)
+  expect tab.texts(css("#banner, .commission b, .commission small, .made")) == [
+    "Boots: 29 of 30",
+    "Boots for the school",
+    "Made on clear days · due 30 June",
+    "29 of 30 pairs made, 10 h to go",
+  ]
+  expect tab.attribute(css(".walkers"), "aria-label")
+    == "The town in summer, with 0 waiting at your shop, which has made 29 of 30 pairs for the school"
+
+  town.pass_day()
+  store(tab, town)
+  expect tab.texts(css("#banner, .commission"))
+    == ["You finished all 30 pairs for the school on 16 June, and got $480."]
+  expect tab.texts(css(".diary li")) == [
+    "16 Jun The school paid $480 for all 30 pairs",
+    "16 Jun You made pair 30 of 30 for the school",
+    "16 Jun Emil Roth brought in a worn pair",
+    "15 Jun Rosa Quill went to Nick",
+    "14 Jun You made pair 29 of 30 for the school",
+    "12 Jun You made pair 28 of 30 for the school",
+  ]
+
+  pass_days(edit town, 30)
+  store(tab, town)
+  expect tab.count(css(".commission")) == 0
+}
+
+test "the bench and the diary tell of a commission that was missed, or cut short" {
+  for (moves, day, line, outcome) in [
+    (
+      List<Move>(),
+      "30 June, Year 2",
+      "30 Jun The school paid $176, half price, for 22 of 30 pairs",
+      "You made 22 of 30 pairs for the school by 30 June, and got $176, at half price.",
+    ),
+    (
+      [:buy_tool(:press), :buy_tool(:treadle), :order(:charge(1))],
+      "31 May, Year 2",
+      "31 May The eviction left the school with 16 of 30 pairs, for $128",
+      "You'd made 16 of 30 pairs for the school, which added $128 to your fortune, at half price.",
+    ),
+  ] {
+    var town = stitched_start()
+    town.play(:accept_commission)
+    for move in moves { town.play(move) }
+    pass_to(edit town, day)
+    tab = open_with(town)
+    expect tab.texts(css(".diary li"))[0] == line
+    expect tab.texts(css("#banner, .commission")) == [outcome]
+  }
 }

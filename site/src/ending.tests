@@ -25,13 +25,6 @@ test "a cobbler with no customers is evicted, and can start again" {
   expect tab.is_checked("Charge by the job")
 }
 
-test "a medal is announced once, and kept" {
-  tab = open_tab("/")
-  for _ in 0..4 { tab.click("Next customer") }
-  expect tab.count(css(".toast")) == 1
-  expect tab.texts(css(".won b")) == ["Best foot forward"]
-}
-
 test "a promised pair that's on the bench at retirement comes off the fortune and the best" {
   var town = game_with(promises_only)
   pass_days(edit town, 3_648)

@@ -267,3 +267,10 @@ test "a pair can be sent to Nick in a lease that an older version saved" {
   // The save had $703, and a $42 repair under way.
   expect tab.texts(css("#till, #leather, .job")) == ["$745", "150"]
 }
+
+test "a medal is announced once, and kept" {
+  tab = open_tab("/")
+  for _ in 0..4 { tab.click("Next customer") }
+  expect tab.count(css(".toast")) == 1
+  expect tab.texts(css(".won b")) == ["Best foot forward"]
+}

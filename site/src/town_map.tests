@@ -1,6 +1,6 @@
-import test_tabs { BoundingBox, BrowserTab, css }
+import test_tabs { BoundingBox, BrowserTab, css, open_tab }
 import ./helpers { heirloom_town }
-import ./page_helpers { open_window, store }
+import ./page_helpers { give_up_lease, open_window, store }
 
 with test_tabs
 
@@ -155,5 +155,50 @@ test "on a phone, a tap opens the card of whoever is under its middle, or else c
     expect tab.texts(css("dialog h2")) == [title(person)]
     tab.press("escape")
     test_tabs.wait(1s)
+  }
+}
+
+test "the next customer leaves her round and queues at the door" {
+  tab = open_tab("/")
+  expect tab.attribute(css("#walker-mabel .left"), "d") == "M-8 4h1.44"
+  tab.click("Next customer")
+  expect tab.texts(css("#date")) == ["3 April, Year 1"]
+  expect tab.count(css(".queuing")) == 1
+  expect tab.attribute(css("#walker-mabel"), "transform") == "translate(428.0 248.0)"
+}
+
+test "a payment floats up from the shop" {
+  tab = open_tab("/")
+  for _ in 0..3 { tab.click("Next customer") }
+  expect tab.texts(css(".payment")) == ["+$18"]
+}
+
+test "a payment floats up in a new lease, though the saved one had it too" {
+  tab = open_tab("/")
+  for _ in 0..3 { tab.click("Next customer") }
+  tab.reload()
+  expect tab.count(css(".payment")) == 0
+
+  give_up_lease(tab)
+  for _ in 0..3 { tab.click("Next customer") }
+  expect tab.texts(css(".payment")) == ["+$18"]
+}
+
+test "however a tab came by its town, just the payments since then float up" {
+  tab = open_tab("/")
+  for _ in 0..2 {
+    match each("reload", "start over", "another tab") {
+      "reload" => tab.reload()
+      "start over" => give_up_lease(tab)
+      else => {
+        var town = helpers.game_with([])
+        helpers.pass_days(edit town, 4)
+        store(tab, town)
+      }
+    }
+
+    before = tab.count(css(".figure.make-stitched"))
+    for _ in 0..3 { tab.click("Next customer") }
+    expect 0 < tab.count(css(".payment")) == tab.count(css(".figure.make-stitched")) - before
   }
 }

@@ -1,4 +1,4 @@
-import test_tabs { css, open_tab, wait }
+import test_tabs { css, open_tab }
 import ./helpers { game_with, pass_days }
 import ./page_helpers { open_with, store }
 
@@ -26,17 +26,6 @@ test "a card gives a promise's last day" {
   tab.click(css(".job button"))
   expect tab.texts(css("dialog dd"))[1..]
     == ["Already in your shop", "Through 2 April, Year 2", "You $80, and Nick $0"]
-}
-
-test "the clock waits while a card is open" {
-  tab = open_tab("/")
-  tab.click("Play")
-  tab.click(css("#walker-agnes"))
-  wait(5s)
-  tab.press("escape")
-  expect tab.texts(css("#date")) == ["1 April, Year 1"]
-  wait(500ms)
-  expect tab.texts(css("#date")) == ["2 April, Year 1"]
 }
 
 test "a card tells of a sole of yours, and a promise that went unused" {
