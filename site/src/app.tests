@@ -25,17 +25,6 @@ test "starting over asks first" {
   expect tab.texts(css("#date")) == ["1 April, Year 1"]
 }
 
-test "every tab fits a phone" {
-  set_time_limit(2m)
-  tab = open_tab("/")
-  tab.resize(360, 740)
-  tab.click("Next customer")
-  for name in ["Soles", "Prices", "Supplies", "Commissions", "Bench", "Ledger", "Townsfolk"] {
-    tab.click(test_tabs.role(:tab, name))
-    expect not tab.overflows_horizontally(css("html"))
-  }
-}
-
 test "clicking about at random breaks nothing" {
   set_time_limit(2m)
   open_tab("/").run_random_steps(60)

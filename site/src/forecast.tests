@@ -1,10 +1,11 @@
 import ./commissions { End }
-import ./game { Move }
+import ./game { Move, Opening }
 import ./helpers {
   Plan, adopt, buy_bundles_to, game_with, heirloom_town, mixed_plan, pass_day_buying_bundles,
   pass_days, pass_to, stitched_start,
 }
 import ./market { Lot }
+import ./orders { Order }
 
 test "every sole wears through on the very day forecast" (moves: List<Move>, days: u8) {
   var town = game_with([:order(:rush_leather(true))] + moves)
@@ -22,12 +23,14 @@ test "every sole wears through on the very day forecast" (moves: List<Move>, day
   }
 }
 
-test "the outlook comes true for a cobbler who buys leather in their own way" {
+// This is one lease, and no rule. Other purchases can empty the till or the shelf on other days.
+test "in a lease that never runs short, buying by the side brings the trade foreseen for bundles" {
   var town = game_with([:order(:offer_promise(true))])
   outlook = look_ahead(town)
   while town.day < 1094 {
     if town.shop.leather < 20 { town.play(:buy_leather(:side)) }
     town.pass_day()
+    expect not town.is_stalled()
   }
 
   expect outlook.pages.size == 36
@@ -210,14 +213,6 @@ test "a bare shelf and an overdrawn till are seen to bring no trade" {
   expect (town.fate, town.shop.books.cash) == (:evicted, -360)
 }
 
-fn expect_the_outlook_to_come_true_untouched(take town: Game) {
-  outlook = look_ahead(town)
-  last_month = columns(town, outlook)[35].month
-  pass_days(edit town, calendar.first_day(last_month + 1) - 1 - town.day)
-  expect outlook.eviction == if town.fate == :evicted { some(town.day) } else { none }
-  expect outlook.pages == town.shop.books.pages()
-}
-
 test "with rushing ticked or jobs off, the books and any eviction come true if you touch nothing" (
   plan: Plan,
   rushes: Bool,
@@ -228,7 +223,7 @@ test "with rushing ticked or jobs off, the books and any eviction come true if y
   set_time_limit(2m)
   var town = town_on((year - 1) * 365 + day, plan, lead)
   town.play(:order(:rush_leather(rushes or plan.offer != :promises)))
-  expect_the_outlook_to_come_true_untouched(town)
+  expect_the_chart_to_come_true(town)
 }
 
 test "with jobs off, the outlook doesn't rush leather for the paying pairs that are left" {
@@ -236,7 +231,7 @@ test "with jobs off, the outlook doesn't rush leather for the paying pairs that 
   pass_days(edit town, 40)
   town.play(:order(:take_jobs(false)))
   expect town.is_stalled()
-  expect_the_outlook_to_come_true_untouched(town)
+  expect_the_chart_to_come_true(town)
 }
 
 test "the outlook sees an eviction coming, and has no months after it" {
@@ -280,6 +275,30 @@ test "a commission's prospect goes by the clear days and today's tools, accepted
   expect foreseen(town) == ("12 June, Year 2", :finished, 30, 480)
   pass_to(edit town, "12 June, Year 2")
   expect foreseen(town) is none
+}
+
+test "a commission ends as foreseen, if you do just what the forecast counts on" (
+  opening: Opening,
+  rushes: Bool,
+) {
+  set_time_limit(4m)
+
+  // After the first of these it counts on no leather, and after the second on bundles.
+  for order in [Order.rush_leather(rushes or opening.plan.offer != :promises), :take_jobs(true)] {
+    var town = opening.town()
+    town.play(:order(order))
+    town.play(:accept_commission)
+
+    // The page keeps an outlook for up to a month, so the first one has to serve on each later day.
+    outlook = look_ahead(town)
+    foretold = prospect(town, outlook)
+    while town.commissions.current is not none {
+      expect prospect(town, outlook) == foretold
+      pass_day_as_foreseen(edit town)
+    }
+
+    expect foretold is not none and town.commissions.past.last() == foretold
+  }
 }
 
 test "an eviction cuts the prospect short" {

@@ -1,6 +1,5 @@
 import ./books { Page }
 import ./career
-import ./forecast
 import ./helpers {
   Plan, adopt, fitting, game_with, heirloom_town, pass_days, pass_to, promises_only, stitched_start,
 }
@@ -191,22 +190,23 @@ test "a commission's half price comes before the rent, and isn't paid again if t
   }
 }
 
-type EarlyQuarter = Int where 4 <= it < 12
+pub type EarlyQuarter = Int where 4 <= it < 12
 
 // Even the shortest quarter's commission can be accepted on each of these.
-type DayOfQuarter = Int where 0 <= it < 89
+pub type DayOfQuarter = Int where 0 <= it < 89
 
-table Means  | till: Int | spare_leather: Size {
-  ample      | 1_000     | 100
-  bare_shelf | 300       | 0
-  in_debt    | -150      | 7
-  ruined     | -290      | 0
+pub table Means | till: Int | spare_leather: Size {
+  ample         | 1_000     | 100
+  bare_shelf    | 300       | 0
+  in_debt       | -150      | 7
+  ruined        | -290      | 0
 }
 
-data Opening { quarter: EarlyQuarter, day: DayOfQuarter, plan: Plan, means: Means }
+pub data Opening { quarter: EarlyQuarter, day: DayOfQuarter, plan: Plan, means: Means }
 
-// A town on heirlooms that has just taken up the plan, and lacks nothing for the commission.
-fn Opening.town(self) -> Game {
+// A town on heirlooms that has just taken up the plan, and lacks nothing for the commission. It's
+// not in helpers.tests, since only this file may set a Game's shelf and till.
+pub fn Opening.town(self) -> Game {
   var game = heirloom_town(calendar.opening_day(@quarter) + @day)
   game.play(:buy_tool(:awl))
   adopt(edit game, @plan)
@@ -214,44 +214,6 @@ fn Opening.town(self) -> Game {
   game.shop.books.pay(:tools, max(0, game.shop.books.cash - @means.till))
   expect game.can_accept()
   game
-}
-
-test "with rushing ticked or jobs off, a commission ends as foreseen if you touch nothing" (
-  opening: Opening,
-  rushes: Bool,
-) {
-  set_time_limit(2m)
-  var game = opening.town()
-  game.play(:order(:rush_leather(rushes or opening.plan.offer != :promises)))
-  game.play(:accept_commission)
-
-  // The page keeps an outlook for up to a month, so the first one has to serve on each later day.
-  outlook = forecast.look_ahead(game)
-  foretold = forecast.prospect(game, outlook)
-  while game.commissions.current is not none {
-    expect forecast.prospect(game, outlook) == foretold
-    game.pass_day()
-  }
-
-  expect foretold is not none and game.commissions.past.last() == foretold
-}
-
-test "with jobs on and rushing unticked, a commission ends as foreseen if you buy bundles" (
-  opening: Opening,
-) {
-  set_time_limit(2m)
-  var game = opening.town()
-  game.play(:order(:take_jobs(true)))
-  game.play(:accept_commission)
-
-  outlook = forecast.look_ahead(game)
-  foretold = forecast.prospect(game, outlook)
-  while game.commissions.current is not none {
-    expect forecast.prospect(game, outlook) == foretold
-    helpers.pass_day_buying_bundles(edit game)
-  }
-
-  expect foretold is not none and game.commissions.past.last() == foretold
 }
 
 test "the town fares just as it would if the commission's leather had been thrown away" (

@@ -9,27 +9,29 @@ const tab_names: List<Text> = [
   "Soles", "Prices", "Supplies", "Commissions", "Bench", "Ledger", "Townsfolk", "Medals",
 ]
 
-fn expect_the_clock_to_fit(tab: BrowserTab, width: Int) {
+fn expect_the_clock_to_fit(tab: BrowserTab, width: Int, is_touch: Bool) {
   buttons = tab.bounding_boxes(css(".clock button"))
   expect buttons.size == 6
   for box in buttons { expect 0.0 <= box.x and box.x + box.width <= F64(width) }
-  expect buttons.all(box => box.height >= 44.0)
+  if is_touch { expect buttons.all(box => box.height >= 44.0) }
   expect not tab.overflows_horizontally(css("html"))
 }
 
-test "on a narrow touch screen, the clock's buttons are whole, and no tab scrolls sideways" {
+test "in a narrow window, the clock's buttons are whole, and no tab scrolls sideways" {
   set_time_limit(2m)
-  width = each(320, 360, 375)
-  tab = open_window(width, 740, true)
-  expect_the_clock_to_fit(tab, width)
+  (width, is_touch, has_customer) =
+    each((320, true, false), (360, true, false), (375, true, false), (360, false, true))
+  tab = open_window(width, 740, is_touch)
+  if has_customer { tab.click("Next customer") }
+  expect_the_clock_to_fit(tab, width, is_touch)
   for name in tab_names {
     tab.click(role(:tab, name))
-    expect_the_clock_to_fit(tab, width)
+    expect_the_clock_to_fit(tab, width, is_touch)
   }
 
   tab.click("Play")
   expect tab.is_visible("Pause")
-  expect_the_clock_to_fit(tab, width)
+  expect_the_clock_to_fit(tab, width, is_touch)
 }
 
 // It has the longest date, five figures in the till and four on the shelf.
