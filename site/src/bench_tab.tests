@@ -274,3 +274,33 @@ test "the bench and the diary tell of a commission that was missed, or cut short
     expect tab.texts(css("#banner, .commission")) == [outcome]
   }
 }
+
+test "the diary has an acceptance after a sending, whichever came first" {
+  tab = open_on("3 April, Year 2", town: stitched_start())
+  sends_first = each(true, false)
+  if sends_first { send(tab, "Tobias Wick") }
+  for target in ["Commissions", "Accept", "Bench"] { tab.click(target) }
+  if not sends_first { send(tab, "Tobias Wick") }
+
+  expect tab.texts(css("#till, #leather")) == ["$745", "60"]
+  expect tab.texts(css(".diary li"))[..3] == [
+    "3 Apr You agreed to make 30 pairs for the school",
+    "3 Apr You sent Tobias Wick to Nick",
+    "3 Apr Tobias Wick brought in a worn pair",
+  ]
+}
+
+test "an outcome stays on the bench until you accept another commission" {
+  var town = stitched_start()
+  town.play(:buy_tool(:lamp))
+  town.play(:accept_commission)
+  pass_to(edit town, "1 July, Year 2")
+  town.play(:buy_leather(:bale))
+  tab = open_with(town)
+  expect tab.texts(css("#till, #leather, .commission"))
+    == ["$1,393", "156", "You finished all 30 pairs for the school on 16 June, and got $480."]
+
+  for target in ["Commissions", "Accept", "Bench"] { tab.click(target) }
+  expect tab.texts(css("#leather, p.commission, .commission b, .made"))
+    == ["36", "Boots for the quarry", "0 of 29 pairs made, 1160 h to go"]
+}

@@ -1,7 +1,7 @@
 import test_tabs { BrowserTab, css, open_tab }
-import ./game { Game }
+import ./game { Game, Move }
 import ./helpers { heirloom_start, pass_days, pass_to, stitched_start }
-import ./page_helpers { sprint, store }
+import ./page_helpers { open_on, sprint, store }
 
 with test_tabs
 
@@ -88,6 +88,25 @@ test "a buyer who was let down is said to offer nothing, until the year after ne
   pass_to(edit town, "1 April, Year 4")
   show_commissions(tab, town)
   expect tab.count(css(".verdict")) == 0 and tab.count(css("#school .accept")) == 1
+}
+
+test "the mountain guides, once let down, are spoken of in the plural" {
+  var town = heirloom_start()
+  quarters: List<(Text, List<Move>)> = [
+    ("1 July, Year 2", [:buy_tool(:lamp), :buy_tool(:treadle), :buy_leather(:bale)]),
+    ("1 October, Year 2", [:buy_leather(:bale), :buy_tool(:awl)]),
+    ("1 January, Year 2", [:buy_leather(:bale), :buy_leather(:side)]),
+  ]
+  for (date, purchases) in quarters {
+    pass_to(edit town, date)
+    for move in purchases { town.play(move) }
+    town.play(:accept_commission)
+  }
+
+  tab = open_on("1 April, Year 3", town: town)
+  tab.click("Commissions")
+  expect tab.texts(css("#till, #guides .verdict"))
+    == ["$1,543", "The mountain guides offer nothing in Year 3, since you let them down."]
 }
 
 test "with the railway's standing, you can't accept until you have the awl" {

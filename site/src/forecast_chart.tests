@@ -1,7 +1,7 @@
 import test_tabs { css, open_tab }
 import ./game
 import ./helpers { heirloom_town }
-import ./page_helpers { open_with, save_text, sprint, store, store_text }
+import ./page_helpers { open_on, open_with, save_text, sprint, store, store_text }
 
 with test_tabs
 
@@ -486,4 +486,18 @@ test "whoever does just what the line under the chart says gets just what it say
     } else {
       none
     }
+}
+
+test "a month that's past reads as the repairs that you made" {
+  tab = open_on("1 May, Year 1")
+  tab.hover(css("#month-0"))
+  expect tab.texts(css("#reading")) == ["April, Year 1: you made 20 repairs."]
+}
+
+test "once the shop has shut, the line under the chart foresees nothing" {
+  tab = open_on("30 August, Year 2")
+  tab.click("Next customer")
+  tab.click("Look around")
+  expect tab.texts(css("#date, #reading"))
+    == ["31 August, Year 2", "The shop is shut, but the town walks on."]
 }

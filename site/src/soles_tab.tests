@@ -23,3 +23,15 @@ test "a standing order reaches its own gait and deal, and no other" {
   expect tab.value("Sole for Ines Duarte") == "stitched"
   expect tab.value("Sole for Emil Roth") == "nailed"
 }
+
+test "each grade shows its hours and its leather after the knife, or else the tool that it needs" {
+  tab = open_tab("/")
+  for target in ["Supplies", "Buy the skiving knife for $220", "Soles"] { tab.click(target) }
+  expect tab.texts(css(".costs, .needs")) == [
+    "3 h, 1 leather ($3.40)",
+    "6 h, 2 leather ($6.80)",
+    "10 h, 2 leather ($6.80)",
+    "Needs the welting awl",
+    "Needs the sole press",
+  ]
+}
