@@ -5,7 +5,8 @@ import ./commissions { Commission, Outcome }
 import ./folk { Person }
 import ./game { Game }
 import ./market { Lot }
-import ./soles { Grade, Make }
+import ./premise { Premise }
+import ./soles { Make }
 import ./walker { Walker }
 
 pub const months_shown = 36
@@ -54,22 +55,13 @@ fn first_month(town: Game) -> Month {
 
 // The books as they'll stand at the end of the chart, or at the eviction if that comes first, and
 // the days until then on which no town pair will get any work.
-pub data Outlook { pages: List<Page>, clear_days: List<Day>, eviction: Day?, assumes_bundles: Bool }
+pub data Outlook { pages: List<Page>, clear_days: List<Day>, eviction: Day?, premise: Premise }
 
-// With rushing ticked or jobs off, the shop can run on a bare shelf. Otherwise its work would stop.
-fn needs_bundles(town: Game) -> Bool { town.orders.takes_jobs and not town.orders.rushes_leather }
-
-fn is_shelf_short(town: Game) -> Bool { town.shop.leather < Grade.heirloom.leather }
-
-// The outlook buys a bundle here, if the till covers one. You may not, and then the days go
-// otherwise than it foresaw.
-pub fn would_restock(town: Game) -> Bool { needs_bundles(town) and is_shelf_short(town) }
-
-// The town has no luck in it, so playing on in a copy tells exactly what will happen if you change
-// nothing. Only a shop that needs bundles is taken to buy them.
+// The town has no luck in it, so playing on in a copy tells exactly what will happen if you do just
+// what the premise says.
 pub fn look_ahead(take town: Game) -> Outlook {
   spec orders = old town.orders
-  claim result.assumes_bundles == (orders.takes_jobs and not orders.rushes_leather)
+  claim (result.premise == :bundles) == (orders.takes_jobs and not orders.rushes_leather)
 
   // It makes no move for you but to buy a bundle, when that's assumed and you have under 6 leather.
   claim before Game.play(played, move) {
@@ -90,7 +82,7 @@ pub fn look_ahead(take town: Game) -> Outlook {
   end = calendar.first_day(first_month(town) + months_shown) - 1
   var clear_days = List<Day>()
   while town.day < end and town.fate == :trading {
-    if would_restock(town) { town.play(:buy_leather(:bundle)) }
+    if premise.calls_for_bundle(town) { town.play(:buy_leather(:bundle)) }
     town.pass_day()
     if town.was_clear { clear_days.push(town.day) }
   }
@@ -99,18 +91,12 @@ pub fn look_ahead(take town: Game) -> Outlook {
     pages: town.shop.books.pages(),
     clear_days,
     eviction: if town.fate == :evicted { town.day } else { none },
-    assumes_bundles: needs_bundles(town),
+    premise: premise.for_town(town),
   }
 }
 
 pub fn Outlook.warning(self) -> Text? {
-  premise = if @assumes_bundles {
-    "Even if you buy bundles while you can"
-  } else {
-    "If you change nothing and buy no more leather"
-  }
-
-  "{premise}, you'll be evicted on {calendar.date_text(try @eviction)}."
+  "{@premise.warning_lead()}, you'll be evicted on {calendar.date_text(try @eviction)}."
 }
 
 // How this quarter's commission will end. One that's on offer is taken to be accepted today,

@@ -124,14 +124,7 @@ view Key(has_spans: Bool) {
   <span class="key">
     <span><i class="make-stitched"></i>"One of your soles gives out"</span>
     <span><i class="make-nicks"></i>"One of Nick's"</span>
-    <span>
-      <i class="trade"></i>
-      if session.outlook.assumes_bundles {
-        "Your repairs, if you buy bundles"
-      } else {
-        "Your repairs, if nothing changes"
-      }
-    </span>
+    <span><i class="trade"></i>{session.outlook.premise.key_text()}</span>
     if has_spans { <span><i class="boots"></i>"Commission"</span> }
   </span>
 }
@@ -265,11 +258,7 @@ fn whose_text(dues: [Due]) -> Text {
 view Prospects() {
   live months_after = forecast.lease_months - session.month - 12
 
-  if session.outlook.assumes_bundles {
-    "If you buy a bundle whenever you have under 6 leather and can afford it, "
-  } else {
-    "As things stand, "
-  }
+  "{session.outlook.premise.takings_lead()}, "
   if @months_after <= 0 {
     "the rest of the lease, with this month, brings "
     <Trade page={session.outlook.year_from(session.month)}/>

@@ -7,6 +7,7 @@ import ./career { Medal }
 import ./folk { Person }
 import ./forecast
 import ./game { Game, Move }
+import ./premise
 
 // Walkers are drawn at less than their true speed on a fast clock, or they would be a blur.
 pub table Speed | label: Str | days_a_second: F64 | bustle: F64 {
@@ -154,7 +155,7 @@ pub fn skip_to_customer() {
 fn pass_day() -> Bool {
   was_stalled = @town.is_stalled()
   @town.pass_day()
-  if forecast.would_restock(@town) { @settled = @town }
+  if premise.calls_for_bundle(@town) { @settled = @town }
   award_medals()
   if @is_over { finish() }
   if calendar.day_of_month(@town.day) == 1 { settle() }
