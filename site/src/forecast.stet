@@ -157,10 +157,10 @@ pub fn columns(town: Game, outlook: Outlook) -> List<Column> {
   found
 }
 
-pub type Reach = later_in_lease | beyond_lease
+pub type OverflowKind = later_in_lease | beyond_lease
 
 // Soles that give out after the chart's last month. They're no part of its scale or its spells.
-pub data Overflow { key reach: Reach, dues: List<Due> }
+pub data Overflow { key kind: OverflowKind, dues: List<Due> }
 
 // This leaves out an overflow that has no soles.
 pub fn overflows(town: Game) -> List<Overflow> {
@@ -173,8 +173,8 @@ pub fn overflows(town: Game) -> List<Overflow> {
   beyond = all.filter(due => calendar.month_of(due.day) >= lease_months)
 
   var found = List<Overflow>()
-  if not later.is_empty() { found.push(Overflow { reach: :later_in_lease, dues: later }) }
-  if not beyond.is_empty() { found.push(Overflow { reach: :beyond_lease, dues: beyond }) }
+  if not later.is_empty() { found.push(Overflow { kind: :later_in_lease, dues: later }) }
+  if not beyond.is_empty() { found.push(Overflow { kind: :beyond_lease, dues: beyond }) }
   found
 }
 
@@ -190,16 +190,16 @@ pub proof fn no_sole_is_lost(town: Game, outlook: Outlook) {
     == 80
 }
 
-pub table Trade | label: Str {
-  boom          | "Boom"
-  drought       | "Drought"
+pub table SpellKind | label: Str {
+  boom              | "Boom"
+  drought           | "Drought"
 }
 
-pub data Spell { trade: Trade, key from: Month, to: Month }
+pub data Spell { kind: SpellKind, key from: Month, to: Month }
 
 pub fn Spell.months(self) -> Int { @to - @from + 1 }
 
-fn trade_of(column: Column) -> Trade? {
+fn spell_kind(column: Column) -> SpellKind? {
   repairs = try column.repairs
   if repairs >= boom_repairs { :boom } else if repairs <= drought_repairs { :drought } else { none }
 }
@@ -207,13 +207,13 @@ fn trade_of(column: Column) -> Trade? {
 pub fn spells(months: [Column]) -> List<Spell> {
   var runs = List<Spell>()
   for column in months {
-    trade = trade_of(column) else continue
-    if edit runs.last() is some(run) and run.trade == trade and run.to + 1 == column.month {
+    kind = spell_kind(column) else continue
+    if edit runs.last() is some(run) and run.kind == kind and run.to + 1 == column.month {
       run.to = column.month
     } else {
-      runs.push(Spell { trade, from: column.month, to: column.month })
+      runs.push(Spell { kind, from: column.month, to: column.month })
     }
   }
 
-  runs.filter(run => run.trade == :boom or run.months() >= drought_months)
+  runs.filter(run => run.kind == :boom or run.months() >= drought_months)
 }

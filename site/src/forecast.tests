@@ -160,7 +160,7 @@ test "the chart comes true when the till can't always cover a bundle" (
 fn eviction_foreseen(town: Game) -> Text? { look_ahead(town).eviction.map(calendar.date_text) }
 
 // The takings and the repairs that are foreseen for these 12 months, and for the year after.
-fn trade_foreseen(town: Game) -> List<(Int, Int)> {
+fn takings_foreseen(town: Game) -> List<(Int, Int)> {
   outlook = look_ahead(town)
   years = [0, 12].map(ahead => outlook.year_from(town.month() + ahead))
   years.map(page => (page.jobs + page.fees, page.repairs))
@@ -173,7 +173,7 @@ test "a treadle that leaves no money for leather is seen to bring eviction, on e
   expect (town.shop.books.cash, town.shop.leather) == (405, 8)
   town.play(:buy_tool(:treadle))
   town.play(:order(:charge(42)))
-  expect trade_foreseen(town) == [(84, 2), (0, 0)]
+  expect takings_foreseen(town) == [(84, 2), (0, 0)]
 
   while town.fate == :trading {
     expect eviction_foreseen(town) == "31 December, Year 3"
@@ -207,7 +207,7 @@ test "a bare shelf and an overdrawn till are seen to bring no trade" {
   var town = Game()
   pass_to(edit town, "1 April, Year 2")
   expect (town.shop.books.cash, town.shop.leather) == (-60, 0)
-  expect trade_foreseen(town) == [(0, 0), (0, 0)]
+  expect takings_foreseen(town) == [(0, 0), (0, 0)]
   expect eviction_foreseen(town) == "31 August, Year 2"
   buy_bundles_to(edit town, "31 August, Year 2")
   expect (town.fate, town.shop.books.cash) == (:evicted, -360)
@@ -245,14 +245,14 @@ test "the outlook sees an eviction coming, and has no months after it" {
 test "heirloom soles schedule a boom and then a long drought" {
   town = heirloom_town(0)
   found = spells(columns(town, look_ahead(town)))
-  expect found[0].trade == :boom
-  expect found[1].trade == :drought and found[1].months() >= 10
+  expect found[0].kind == :boom
+  expect found[1].kind == :drought and found[1].months() >= 10
 }
 
 test "a drought takes three quiet months, and a boom only one busy one" {
   repairs: List<Int?> = [12, 11, 2, 2, 3, 0, 2, 1, 20, 12, 0, 0, none]
   months = List.filled_by(repairs.size, i => Column { month: i, dues: [], repairs: repairs[i] })
-  expect spells(months).map(spell => (spell.trade, spell.from, spell.to))
+  expect spells(months).map(spell => (spell.kind, spell.from, spell.to))
     == [(:boom, 0, 0), (:drought, 5, 7), (:boom, 8, 9)]
   expect spells([]) == []
 }

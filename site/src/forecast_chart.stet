@@ -4,7 +4,7 @@ import ./books { Page }
 import ./calendar { Day, Month }
 import ./commissions { Outcome }
 import ./focus
-import ./forecast { Column, Due, Overflow, Reach, Spell }
+import ./forecast { Column, Due, Overflow, OverflowKind, Spell }
 import ./session
 import ./words { dollars, make_class }
 
@@ -14,12 +14,12 @@ const top = 22
 const floor = 162
 
 // What the pointer or the arrows can be on.
-type Stop = month(Month) | overflow(Reach)
+type Stop = month(Month) | overflow(OverflowKind)
 
 fn Stop.id(self) -> HtmlName {
   match self {
     :month(month) => "month-{month}"
-    :overflow(reach) => "soles-{reach.name}"
+    :overflow(kind) => "soles-{kind.name}"
   }
 }
 
@@ -35,7 +35,7 @@ pub view ForecastChart() {
   // The first arrow goes to this month.
   fn step(move: list_keys.Move) {
     stops = @columns.map(column => Stop.month(column.month))
-      + @overflows.map(overflow => Stop.overflow(overflow.reach))
+      + @overflows.map(overflow => Stop.overflow(overflow.kind))
     from = if @pointed is some(stop) { stops.find(stop) } else { none }
     to = if from is none and move is :next | :previous {
       Stop.month(session.month)
@@ -82,8 +82,8 @@ pub view ForecastChart() {
         for overflow in @overflows {
           <Count
             overflow={overflow}
-            is_pointed={@pointed == :overflow(overflow.reach)}
-            on.point={@pointed = :overflow(overflow.reach)}
+            is_pointed={@pointed == :overflow(overflow.kind)}
+            on.point={@pointed = :overflow(overflow.kind)}
           />
         }
         for span in @spans key span.commission.accepted { <Span span={span} first={@first}/> }
@@ -102,12 +102,12 @@ pub view ForecastChart() {
             key span.commission.accepted {
           " {span_text(span)}"
         }
-      } else if @overflows.first_where(it => @pointed == :overflow(it.reach)) is some(overflow) {
+      } else if @overflows.first_where(it => @pointed == :overflow(it.kind)) is some(overflow) {
         {overflow_text(overflow)}
       } else if session.is_over {
         "The shop is shut, but the town walks on."
       } else {
-        <Prospects/>
+        <TakingsAhead/>
       }
     </p>
     <p class="hint">"Press ← or → to read each month."</p>
@@ -140,10 +140,10 @@ view Axis(scale: Int) {
 view Band(spell: Spell, x: Int) {
   live width = spell.months() * column_width
 
-  <g class="spell spell-{spell.trade.name}">
+  <g class="spell spell-{spell.kind.name}">
     <rect x={x} width={@width} height={floor} rx="4"/>
     <text x={x + @width / 2} y="14">
-      {spell.trade.label}
+      {spell.kind.label}
       if spell.months() >= 6 { ", {spell.months()} months" }
     </text>
   </g>
@@ -210,10 +210,10 @@ view Slab(due: Due, y: F64, thickness: F64) {
 
 view Count(overflow: Overflow, is_pointed: Bool, on.point) {
   <g
-    id={Stop.overflow(overflow.reach).id()}
+    id={Stop.overflow(overflow.kind).id()}
     class="overflow"
     class.pointed={is_pointed}
-    transform="translate({x_of(forecast.months_shown) + 5} {top + Int(overflow.reach) * 73})"
+    transform="translate({x_of(forecast.months_shown) + 5} {top + Int(overflow.kind) * 73})"
     role="img"
     aria-label={overflow_text(overflow)}
     on.pointerenter={on.point()}
@@ -221,7 +221,7 @@ view Count(overflow: Overflow, is_pointed: Bool, on.point) {
     <rect class="reach" width="56" height="67" rx="5"/>
     <text class="sum" x="28" y="27">"{overflow.dues.size} "</text>
     <text x="28" y="43">
-      match overflow.reach {
+      match overflow.kind {
         :later_in_lease => "later in "
         :beyond_lease => if overflow.dues.size == 1 { "outlasts " } else { "outlast " }
       }
@@ -232,7 +232,7 @@ view Count(overflow: Overflow, is_pointed: Bool, on.point) {
 
 fn count_text(overflow: Overflow) -> Text {
   count = overflow.dues.size
-  match overflow.reach {
+  match overflow.kind {
     :later_in_lease => "{count.with_noun("sole gives", "soles give")} out later in the lease"
     :beyond_lease => "{count.with_noun("sole outlasts", "soles outlast")} the lease"
   }
@@ -255,27 +255,27 @@ fn whose_text(dues: [Due]) -> Text {
   "{dues.size - yours.size} of Nick's and {yours.size} of yours{names}"
 }
 
-view Prospects() {
+view TakingsAhead() {
   live months_after = forecast.lease_months - session.month - 12
 
   "{session.outlook.premise.takings_lead()}, "
   if @months_after <= 0 {
     "the rest of the lease, with this month, brings "
-    <Trade page={session.outlook.year_from(session.month)}/>
+    <Takings page={session.outlook.year_from(session.month)}/>
   } else {
     "these 12 months bring "
-    <Trade page={session.outlook.year_from(session.month)}/>
+    <Takings page={session.outlook.year_from(session.month)}/>
     if @months_after < 12 {
       ", and the {@months_after.with_noun("month", "months")} left after that "
     } else {
       ", and the year after "
     }
-    <Trade page={session.outlook.year_from(session.month + 12)}/>
+    <Takings page={session.outlook.year_from(session.month + 12)}/>
   }
   "."
   if session.outlook.warning() is some(warning) { <strong>" {warning}"</strong> }
 }
 
-view Trade(page: Page) {
+view Takings(page: Page) {
   <b>"{dollars(page.jobs + page.fees)} for {page.repairs.with_noun("repair", "repairs")}"</b>
 }
