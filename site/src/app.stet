@@ -4,6 +4,7 @@ import widgets/shortcuts
 import widgets/toasts
 import widgets/tooltips
 import ./counter { Counter }
+import ./dialogs
 import ./ending { Ending }
 import ./focus
 import ./forecast_chart { ForecastChart }
@@ -11,7 +12,6 @@ import ./help { Help }
 import ./keys
 import ./masthead { Masthead }
 import ./records { Records }
-import ./session
 import ./town_map { TownMap }
 import ./walker_card { WalkerCard }
 
@@ -29,7 +29,7 @@ view Page() {
       <ForecastChart/>
       <Records/>
     </main>
-    match session.overlay {
+    match dialogs.overlay {
       some(:card(person)) => <WalkerCard person={person}/>
       some(:ending) => <Ending/>
       some(:help) => <Help/>

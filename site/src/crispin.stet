@@ -1,5 +1,6 @@
 // Old Crispin's corner. When he has no advice, he passes on the year's gossip.
 import ./advice
+import ./dialogs
 import ./market { Lot }
 import ./session
 import ./words { dollars }
@@ -17,7 +18,7 @@ pub view Crispin() {
       if @said is some(:no_leather) { <Remedies/> }
       if @said is some(:shut) {
         <div class="remedies">
-          <button class="small primary" on.click={session.show(:ending)}>
+          <button class="small primary" on.click={dialogs.show(:ending)}>
             "See the reckoning"
           </button>
         </div>

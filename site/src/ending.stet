@@ -3,6 +3,7 @@ import widgets/dialog
 import ./books
 import ./calendar
 import ./career { Medal, Rank }
+import ./dialogs
 import ./game
 import ./session
 import ./words { dollars }
@@ -13,7 +14,7 @@ pub view Ending() {
   live owed = career.owed_for_promises(session.town)
   live pairs = career.abandoned_pairs(session.town)
 
-  <dialog.AlertDialog class="ending" aria-label="The reckoning" on.close={session.close_overlay()}>
+  <dialog.AlertDialog class="ending" aria-label="The reckoning" on.close={dialogs.close()}>
     if session.town.fate == :evicted {
       <h2 tabindex="-1" autofocus>"Given the boot"</h2>
       <p>
@@ -57,7 +58,7 @@ pub view Ending() {
       </p>
     }
     <footer>
-      <button on.click={session.close_overlay()}>"Look around"</button>
+      <button on.click={dialogs.close()}>"Look around"</button>
       <button class="primary" on.click={session.start_over()}>"Take a new lease"</button>
     </footer>
   </dialog.AlertDialog>

@@ -2,13 +2,14 @@
 import widgets/dialog
 import widgets/shortcuts
 import ./career { Rank }
+import ./dialogs
 import ./game
 import ./keys
 import ./session
 import ./words { dollars }
 
 pub view Help() {
-  <dialog.Dialog class="help" aria-label="The rules" on.close={session.close_overlay()}>
+  <dialog.Dialog class="help" aria-label="The rules" on.close={dialogs.close()}>
     <h2 tabindex="-1" autofocus>"How to prosper"</h2>
     <p>
       "Make what you can in ten years. {dollars(Rank.sound.least)} is respectable, and {dollars(Rank.legend.least)} is a triumph. "
@@ -39,7 +40,7 @@ pub view Help() {
     <shortcuts.Sheet class="wide-only" commands={keys.commands}/>
     <footer>
       <button on.click={give_up()}>"Start over"</button>
-      <button class="primary" on.click={session.close_overlay()}>"Back to the shop"</button>
+      <button class="primary" on.click={dialogs.close()}>"Back to the shop"</button>
     </footer>
   </dialog.Dialog>
 }

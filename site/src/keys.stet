@@ -1,6 +1,7 @@
 // The keyboard's shortcuts.
 import widgets/shortcuts { Command }
-import ./session { Speed }
+import ./clock { Speed }
+import ./dialogs
 
 pub type Shortcut = toggle_clock | next_customer | speed(Speed) | help
 
@@ -15,9 +16,9 @@ pub live commands: List<Command<Shortcut>> = [
 
 pub fn run(shortcut: Shortcut) {
   match shortcut {
-    :toggle_clock => session.toggle_clock()
-    :next_customer => session.skip_to_customer()
-    :speed(speed) => session.set_speed(speed)
-    :help => session.show(:help)
+    :toggle_clock => clock.toggle()
+    :next_customer => clock.skip_to_customer()
+    :speed(speed) => clock.set_speed(speed)
+    :help => dialogs.show(:help)
   }
 }

@@ -1,7 +1,9 @@
 // The bar along the top, with the date, the main figures and the clock's controls.
 import icons { Icon }
 import ./calendar
-import ./session { Speed }
+import ./clock { Speed }
+import ./dialogs
+import ./session
 import ./words { dollars }
 
 pub view Masthead() {
@@ -24,8 +26,8 @@ pub view Masthead() {
 
 view ClockControls() {
   <div class="clock">
-    <button class="go" disabled={session.is_over} on.click={session.toggle_clock()}>
-      if session.is_running {
+    <button class="go" disabled={session.is_over} on.click={clock.toggle()}>
+      if clock.is_running {
         <Icon name={icons.pause}/>
         "Pause"
       } else {
@@ -38,8 +40,8 @@ view ClockControls() {
         <button
           aria-label={speed.label}
           data-tip="{speed.label}: {speed.days_a_second.to_fixed(0)} days a second"
-          aria-pressed={session.speed == speed}
-          on.click={session.set_speed(speed)}
+          aria-pressed={clock.speed == speed}
+          on.click={clock.set_speed(speed)}
         >
           {"›".repeat(Int(speed) + 1)}
         </button>
@@ -47,9 +49,9 @@ view ClockControls() {
     </div>
     <button
       class="next"
-      data-tip="Skips ahead until someone comes in, or by {session.longest_skip} days"
+      data-tip="Skips ahead until someone comes in, or by {clock.longest_skip} days"
       disabled={session.is_over}
-      on.click={session.skip_to_customer()}
+      on.click={clock.skip_to_customer()}
     >
       "Next customer"
     </button>
@@ -57,7 +59,7 @@ view ClockControls() {
       class="icon"
       aria-label="How to play"
       data-tip="How to play, or start over"
-      on.click={session.show(:help)}
+      on.click={dialogs.show(:help)}
     >
       <Icon name={icons.circle_question_mark}/>
     </button>

@@ -1,25 +1,14 @@
-// The game that's being played, and the clock that runs it.
+// The lease that's being played.
 import json { Json }
 import storage
 import widgets/toasts
 import ./calendar
 import ./career { Medal }
-import ./folk { Person }
+import ./clock
+import ./dialogs
 import ./forecast
 import ./game { Game, Move }
 import ./premise
-
-// Walkers are drawn at less than their true speed on a fast clock, or they would be a blur.
-pub table Speed | label: Str | days_a_second: F64 | bustle: F64 {
-  stroll        | "Stroll"   | 3.0                | 1.0
-  march         | "March"    | 10.0               | 1.8
-  sprint        | "Sprint"   | 40.0               | 3.5
-}
-
-pub const longest_skip = 30
-
-// A dialog that's over the page. The clock waits while one is open.
-pub type Overlay = card(Person) | ending | help
 
 data Save is Json { town: Game, medals: List<Medal> = [], best_fortune: Int? = none }
 
@@ -48,12 +37,6 @@ var stand_in = find_stand_in()
 pub var town = @saved.value.town
 pub var medals = @saved.value.medals
 pub var best_fortune = @saved.value.best_fortune
-pub var is_running = false
-pub var speed = Speed.stroll
-pub var overlay: Overlay? = none
-
-// How long the walkers have been on the move, in seconds at a stroll. Only the map uses it.
-pub var stride = 0.0
 
 // What had already happened when this tab took up the lease.
 pub var loaded_diary = @saved.value.town.diary
@@ -78,7 +61,7 @@ fn settle() {
   save()
 }
 
-fn save() {
+pub fn save() {
   @saved.set(Save { town: @town, medals: @medals, best_fortune: @best_fortune })
 }
 
@@ -87,7 +70,8 @@ fn follow_other_tab() {
   latest = @saved.value
   (@town, @settled, @loaded_diary) = (latest.town, latest.town, latest.town.diary)
   (@medals, @best_fortune) = (latest.medals, latest.best_fortune)
-  (@is_running, @overlay) = (false, none)
+  clock.stop()
+  dialogs.close()
   @stand_in = find_stand_in()
 }
 
@@ -100,21 +84,12 @@ task explain_stand_in {
   @stand_in = none
 }
 
-task save_on_leaving {
-  run while @is_running
-
-  loop {
-    await Window.wait_for(["pagehide", "blur"])
-    save()
-  }
-}
-
 pub fn start_over() {
   @town = Game()
   @loaded_diary = []
   @medals = []
-  @overlay = none
-  @is_running = false
+  clock.stop()
+  dialogs.close()
   if @stand_in is not none { @stand_in = :new_lease }
   settle()
 }
@@ -128,74 +103,17 @@ fn award_medals() {
   }
 }
 
-pub fn show(chosen: Overlay) { @overlay = chosen }
-pub fn close_overlay() { @overlay = none }
-
-pub fn set_speed(chosen: Speed) { @speed = chosen }
-
-pub fn toggle_clock() {
-  if @is_running { pause() } else { @is_running = not @is_over }
-}
-
-fn pause() {
-  @is_running = false
-  save()
-}
-
-pub fn skip_to_customer() {
-  for _ in 0..longest_skip {
-    @stride += 1.0 / Speed.stroll.days_a_second
-    if not pass_day() or @town.jobs().any(job => job.ticket.brought == @town.day) { break }
-  }
-
-  pause()
-}
-
-// Returns false if the clock should stop for the player.
-fn pass_day() -> Bool {
-  was_stalled = @town.is_stalled()
+pub fn pass_day() {
   @town.pass_day()
   if premise.calls_for_bundle(@town) { @settled = @town }
   award_medals()
   if @is_over { finish() }
   if calendar.day_of_month(@town.day) == 1 { settle() }
-
-  has_run_out = @town.is_stalled() and not was_stalled
-  if has_run_out {
-    toasts.show("You're short of leather, so the clock has stopped.", kind: :warning)
-  }
-
-  has_offer = @town.orders.stops_for_commissions and @town.has_fresh_offer()
-  if has_offer {
-    toasts.show("A commission has opened, so the clock has stopped.")
-  }
-
-  not @is_over and not has_run_out and not has_offer
 }
 
 fn finish() {
   fortune = career.fortune(@town)
   if @town.fate == :retired { @best_fortune = max(fortune, @best_fortune else fortune) }
   settle()
-  show(:ending)
-}
-
-task run_clock {
-  run while @is_running and @overlay is none
-
-  var days_owed = 0.0
-  var last_frame = await Window.next_frame()
-  loop {
-    now = await Window.next_frame()
-
-    // A hidden tab gets no frames, so a long gap counts as a short one.
-    seconds = min(now - last_frame, 250.0) / 1000.0
-    last_frame = now
-    @stride += seconds * @speed.bustle
-    days_owed += seconds * @speed.days_a_second
-    while days_owed >= 1.0 and @is_running {
-      days_owed -= 1.0
-      if not pass_day() { pause() }
-    }
-  }
+  dialogs.show(:ending)
 }

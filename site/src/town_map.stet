@@ -1,7 +1,9 @@
 // The town from above, with everyone out on their daily walk or queuing at your door.
 import browser
 import ./calendar
+import ./clock
 import ./commissions { Commission }
+import ./dialogs
 import ./folk { Person }
 import ./routes { Spot }
 import ./scenery { Scenery }
@@ -18,7 +20,7 @@ pub view TownMap() {
   live line = session.town.jobs().map(job => job.person)
   live spots = Person.all.map(person => match @line.find(person) {
     some(place) => routes.queue_spot(place, @line.size)
-    none => routes.walking_spot(person, session.stride)
+    none => routes.walking_spot(person, clock.stride)
   })
 
   live commission = session.town.commissions.current
@@ -72,7 +74,7 @@ fn person_at(x: F64, y: F64) -> Person? {
   Person.all.first_where(person => element.get_attribute("data-tip") == name_tag(person))
 }
 
-fn open_card(clicked: Person) { session.show(:card(@touched else clicked)) }
+fn open_card(clicked: Person) { dialogs.show(:card(@touched else clicked)) }
 
 // The ground round a walker opens their card too. All of these lie behind all the figures, so none
 // can take a click from someone who's in sight.
@@ -97,7 +99,7 @@ view Reach(person: Person, spot: Spot) {
 view Figure(person: Person, spot: Spot, is_queuing: Bool) {
   live sole = session.town.walker(person).sole
   live has_promise = session.town.walker(person).promise is not none
-  live is_mid_step = not is_queuing and routes.is_mid_step(person, session.stride)
+  live is_mid_step = not is_queuing and routes.is_mid_step(person, clock.stride)
 
   <g
     id="walker-{person.name}"

@@ -2,6 +2,7 @@
 import widgets/dialog
 import ./calendar { date_text, span_text }
 import ./choice { Choice }
+import ./dialogs
 import ./folk { Person }
 import ./forecast
 import ./session
@@ -10,17 +11,13 @@ import ./walker { Walker }
 import ./words { dollars, make_class }
 
 pub view PersonLink(person: Person) {
-  <button class="link" on.click={session.show(:card(person))}>{person.full_name}</button>
+  <button class="link" on.click={dialogs.show(:card(person))}>{person.full_name}</button>
 }
 
 pub view WalkerCard(person: Person) {
   live met = session.town.walker(person)
 
-  <dialog.Dialog
-    class="walker-card"
-    aria-label={person.full_name}
-    on.close={session.close_overlay()}
-  >
+  <dialog.Dialog class="walker-card" aria-label={person.full_name} on.close={dialogs.close()}>
     <div class="layout">
       <SolePrint sole={@met.sole}/>
       <div>
@@ -30,7 +27,7 @@ pub view WalkerCard(person: Person) {
       </div>
       <Reckoning met={@met}/>
     </div>
-    <footer><button on.click={session.close_overlay()}>"Close"</button></footer>
+    <footer><button on.click={dialogs.close()}>"Close"</button></footer>
   </dialog.Dialog>
 }
 
