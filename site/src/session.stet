@@ -1,6 +1,5 @@
-// The lease that's being played.
-import json { Json }
-import storage
+// The lease that's being played, and its outlook. It changes in three ways: you make a move, a day
+// passes, or another lease takes its place.
 import widgets/toasts
 import ./calendar
 import ./career { Medal }
@@ -9,89 +8,67 @@ import ./dialogs
 import ./forecast
 import ./game { Game, Move }
 import ./premise
+import ./saving { Save }
 
-data Save is Json { town: Game, medals: List<Medal> = [], best_fortune: Int? = none }
-
-// Earlier versions saved in the plain area, where a killed browser can lose a minute of play. Such
-// a lease is only read, and stands in until this version's first save.
-live earlier = storage.slot("lease", Save { town: Game() })
-
-live saved =
-  storage.slot("lease", @earlier.value, area: :unsent, on.outside_change: follow_other_tab())
-
-// What a tab takes up in place of a save that can't be read.
-table StandIn   | notice: Str {
-  new_lease     | "The saved game couldn't be read, so this is a new lease."
-  earlier_lease | "The saved game couldn't be read, so this is a lease from an earlier version."
-}
-
-fn find_stand_in() -> StandIn? {
-  if @saved.found is not none { return none }
-  if not @saved.is_unreadable and not @earlier.is_unreadable { return none }
-  if @earlier.found is none { :new_lease } else { :earlier_lease }
-}
-
-// This is none once its notice has been dismissed.
-var stand_in = find_stand_in()
-
-pub var town = @saved.value.town
-pub var medals = @saved.value.medals
-pub var best_fortune = @saved.value.best_fortune
+pub var town = saving.latest.town
+pub var medals = saving.latest.medals
+pub var best_fortune = saving.latest.best_fortune
 
 // What had already happened when this tab took up the lease.
-pub var loaded_diary = @saved.value.town.diary
+pub var loaded_diary = saving.latest.town.diary
 
-// The town that the outlook is worked out from. That plays out years, so this only moves on after a
-// move, a new month or a day that the outlook may not have foreseen.
-var settled = @saved.value.town
-
-pub live outlook = forecast.look_ahead(@settled)
-pub live prospect = forecast.prospect(@town, @outlook)
 pub live is_over = @town.fate != :trading
 pub live month = @town.month()
 
-pub fn play(move: Move) {
-  @town.play(move)
-  award_medals()
-  settle()
+// The outlook plays out years, so it's worked out from the town as it was at the last renewal. It's
+// renewed after every move and change of lease, but only after the days that outdate it.
+var outlook_town = saving.latest.town
+
+pub live outlook = forecast.look_ahead(@outlook_town)
+pub live prospect = forecast.prospect(@town, @outlook)
+
+fn renew_outlook() { @outlook_town = @town }
+
+// A new month slides the chart along, and a shut shop has nothing ahead. Where the outlook buys a
+// bundle you may not, and then the days go otherwise than it foresaw.
+fn day_outdates_outlook() -> Bool {
+  is_new_month() or @is_over or premise.calls_for_bundle(@town)
 }
 
-fn settle() {
-  @settled = @town
+fn is_new_month() -> Bool { calendar.day_of_month(@town.day) == 1 }
+
+pub fn play(move: Move) {
+  @town.play(move)
+  renew_outlook()
+  award_medals()
+  save()
+}
+
+// The clock saves the other days, when it's paused or you leave the page.
+pub fn pass_day() {
+  @town.pass_day()
+  if day_outdates_outlook() { renew_outlook() }
+  award_medals()
+  if @is_over { finish() }
+  if is_new_month() or @is_over { save() }
+}
+
+pub fn take_up(lease: Save) {
+  (@town, @medals, @best_fortune) = (lease.town, lease.medals, lease.best_fortune)
+  @loaded_diary = lease.town.diary
+  renew_outlook()
+  clock.stop()
+  dialogs.close()
+}
+
+pub fn start_over() {
+  take_up(Save { town: Game(), best_fortune: @best_fortune })
+  saving.note_new_lease()
   save()
 }
 
 pub fn save() {
-  @saved.set(Save { town: @town, medals: @medals, best_fortune: @best_fortune })
-}
-
-// There's one lease, and it's played in whichever tab saved last.
-fn follow_other_tab() {
-  latest = @saved.value
-  (@town, @settled, @loaded_diary) = (latest.town, latest.town, latest.town.diary)
-  (@medals, @best_fortune) = (latest.medals, latest.best_fortune)
-  clock.stop()
-  dialogs.close()
-  @stand_in = find_stand_in()
-}
-
-// A toast with a button goes when its task restarts, so this never names a lease that's gone.
-task explain_stand_in {
-  restart on @stand_in
-
-  shown = @stand_in else return
-  _ = await toasts.show_with_button(shown.notice, "Carry on", kind: :warning, duration: 0s)
-  @stand_in = none
-}
-
-pub fn start_over() {
-  @town = Game()
-  @loaded_diary = []
-  @medals = []
-  clock.stop()
-  dialogs.close()
-  if @stand_in is not none { @stand_in = :new_lease }
-  settle()
+  saving.write(Save { town: @town, medals: @medals, best_fortune: @best_fortune })
 }
 
 fn award_medals() {
@@ -103,17 +80,8 @@ fn award_medals() {
   }
 }
 
-pub fn pass_day() {
-  @town.pass_day()
-  if premise.calls_for_bundle(@town) { @settled = @town }
-  award_medals()
-  if @is_over { finish() }
-  if calendar.day_of_month(@town.day) == 1 { settle() }
-}
-
 fn finish() {
   fortune = career.fortune(@town)
   if @town.fate == :retired { @best_fortune = max(fortune, @best_fortune else fortune) }
-  settle()
   dialogs.show(:ending)
 }
