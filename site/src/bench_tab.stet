@@ -1,9 +1,8 @@
 // The shoes that are waiting, each with its own choice of sole, and the last month's callers.
-import ./calendar { Day }
-import ./commissions { Outcome }
+import ./calendar
 import ./commissions_tab { Progress }
+import ./diary
 import ./forecast
-import ./game { Game }
 import ./queue { Job }
 import ./session
 import ./soles { Grade, Sole }
@@ -32,11 +31,8 @@ pub view BenchTab() {
   <Diary/>
 }
 
-// An outcome stays here for as long as it's in the diary.
 view CommissionRow() {
-  live book = session.town.commissions
-
-  if @book.current is some(commission) {
+  if session.town.commissions.current is some(commission) {
     <div class="commission {make_class(:yours(commission.buyer().grade))}">
       <div>
         <b>"Boots for {commission.buyer().label.lower_ascii()}"</b>
@@ -44,9 +40,9 @@ view CommissionRow() {
       </div>
       <Progress commission={commission}/>
     </div>
-  } else if @book.notes.last() is some(note) {
-    <p class="commission {make_class(:yours(note.commission.buyer().grade))}">
-      {words.outcome_text(Outcome { commission: note.commission, day: note.day })}
+  } else if diary.latest_outcome(session.town) is some(outcome) {
+    <p class="commission {make_class(:yours(outcome.commission.buyer().grade))}">
+      {words.outcome_text(outcome)}
     </p>
   }
 }
@@ -105,27 +101,8 @@ view JobRow(job: Job) {
   </div>
 }
 
-data Line { day: Day, is_your_move: Bool, text: Text }
-
-// The newest comes first. Within a day, the town's doings are earlier than a commission's, and your
-// moves come after both.
-fn latest_lines(town: Game) -> List<Line> {
-  deeds = town.diary[max(0, town.diary.size - diary_lines)..].map(entry => {
-    text = words.deed_text(entry.person.full_name, entry.deed)
-    Line { day: entry.day, is_your_move: entry.deed == :sent_to_nick, text }
-  })
-
-  notes = town.commissions.notes.map(note => {
-    Line { day: note.day, is_your_move: note.news == :accepted, text: words.note_text(note) }
-  })
-
-  var lines = (deeds + notes).sorted_by(line => (line.day, line.is_your_move)).reversed()
-  lines.truncate(diary_lines)
-  lines
-}
-
 view Diary() {
-  live lines = latest_lines(session.town)
+  live lines = diary.latest_lines(session.town, diary_lines)
 
   <h3>"Lately"</h3>
   <ul class="diary">
@@ -133,7 +110,7 @@ view Diary() {
     for i, line in @lines key i {
       <li>
         <span class="muted">"{calendar.short_date_text(line.day)} "</span>
-        <span>{line.text}</span>
+        <span>{words.event_text(line.event)}</span>
       </li>
     }
   </ul>

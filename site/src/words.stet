@@ -1,6 +1,7 @@
 // How the page writes things.
 import ./calendar
-import ./commissions { Commission, Note, Outcome }
+import ./commissions { Commission, Outcome }
+import ./diary { Event }
 import ./soles { Make }
 import ./walker { Deed }
 
@@ -49,17 +50,29 @@ pub fn outcome_text(outcome: Outcome) -> Text {
   }
 }
 
-pub fn note_text(note: Note) -> Text {
-  buyer = note.commission.buyer()
-  (name, made) = (buyer.label.lower_ascii(), note.commission.pairs_made())
-  outcome = Outcome { commission: note.commission, day: note.day }
-  pay = dollars(outcome.pay())
-  match (note.news, outcome.end()) {
-    (:accepted, _) => "You agreed to make {buyer.pairs} pairs for {name}"
-    (:made_pair, _) => "You made pair {made} of {buyer.pairs} for {name}"
-    (:ended, :finished) => "{buyer.label} paid {pay} for all {buyer.pairs} pairs"
-    (:ended, :missed) => "{buyer.label} paid {pay}, half price, for {pairs_text(note.commission)}"
-    (:ended, :cut_short) => "The eviction left {name} with {pairs_text(note.commission)}, for {pay}"
+// A line of the diary.
+pub fn event_text(event: Event) -> Text {
+  match event {
+    :deed(person, deed) => deed_text(person.full_name, deed)
+    :accepted(commission) => {
+      buyer = commission.buyer()
+      "You agreed to make {buyer.pairs} pairs for {buyer.label.lower_ascii()}"
+    }
+    :made_pair(commission) => {
+      buyer = commission.buyer()
+      "You made pair {commission.pairs_made()} of {buyer.pairs} for {buyer.label.lower_ascii()}"
+    }
+    :ended(outcome) => ending_text(outcome)
+  }
+}
+
+fn ending_text(outcome: Outcome) -> Text {
+  buyer = outcome.commission.buyer()
+  (pairs, pay) = (pairs_text(outcome.commission), dollars(outcome.pay()))
+  match outcome.end() {
+    :finished => "{buyer.label} paid {pay} for all {buyer.pairs} pairs"
+    :missed => "{buyer.label} paid {pay}, half price, for {pairs}"
+    :cut_short => "The eviction left {buyer.label.lower_ascii()} with {pairs}, for {pay}"
   }
 }
 
