@@ -35,7 +35,7 @@ view CommissionRow() {
   if session.town.commissions.current is some(commission) {
     <div class="commission {make_class(:yours(commission.buyer().grade))}">
       <div>
-        <b>"Boots for {commission.buyer().label.lower_ascii()}"</b>
+        <b>"Boots for {words.buyer_name(commission.buyer())}"</b>
         <small>"Made on clear days · due {calendar.day_text(commission.due())}"</small>
       </div>
       <Progress commission={commission}/>

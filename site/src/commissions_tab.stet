@@ -54,7 +54,9 @@ view Card(quarter: Quarter, is_open: Bool) {
         <Prospect lead="As things stand, you'll"/>
       }
       :over(outcome) => <p class="verdict">{words.outcome_text(outcome)}</p>
-      :withheld => <p class="verdict">{withheld_text(quarter)}</p>
+      :withheld => <p class="verdict">
+        {words.withheld_text(@buyer, calendar.year_of(quarter * 3))}
+      </p>
       :too_late => <p class="verdict">"It's due today, so it's too late to accept."</p>
       :shop_shut => <p class="verdict">
         if session.is_over { "The shop is shut." } else { "Your lease will have ended by then." }
@@ -65,12 +67,6 @@ view Card(quarter: Quarter, is_open: Bool) {
 
 fn terms_text(buyer: Buyer) -> Text {
   "{buyer.pairs} {buyer.grade.name} pairs at {dollars(buyer.price)}, of {buyer.hours} hours each. It takes {buyer.leather} leather, and a standing of {buyer.standing}."
-}
-
-fn withheld_text(quarter: Quarter) -> Text {
-  buyer = commissions.buyer_of(quarter)
-  (offers, them) = if buyer == :guides { ("offer", "them") } else { ("offers", "it") }
-  "{buyer.label} {offers} nothing in Year {calendar.year_of(quarter * 3)}, since you let {them} down."
 }
 
 view Lacks(buyer: Buyer) {

@@ -170,7 +170,7 @@ fn touches(span: Outcome, month: Month) -> Bool {
 }
 
 fn span_text(span: Outcome) -> Text {
-  (name, from) = (span.commission.buyer().label.lower_ascii(), span.commission.accepted)
+  (name, from) = (words.buyer_name(span.commission.buyer()), span.commission.accepted)
   "Commission for {name}: {calendar.day_text(from)} to {calendar.date_text(span.day)}."
 }
 

@@ -64,7 +64,7 @@ view Banner(commission: Commission) {
 
 fn banner_label(commission: Commission?) -> Text {
   begun = commission else return ""
-  ", which has made {words.pairs_text(begun)} for {begun.buyer().label.lower_ascii()}"
+  ", which has made {words.pairs_text(begun)} for {words.buyer_name(begun.buyer())}"
 }
 
 fn name_tag(person: Person) -> Text { "{person.full_name}, {person.trade}" }

@@ -1,6 +1,6 @@
 // How the page writes things.
 import ./calendar
-import ./commissions { Commission, Outcome }
+import ./commissions { Buyer, Commission, Outcome }
 import ./diary { Event }
 import ./soles { Make }
 import ./walker { Deed }
@@ -34,14 +34,30 @@ pub fn deed_text(name: Str, deed: Deed) -> Text {
   }
 }
 
+// How the middle of a sentence speaks of a buyer, and the words that agree with that name.
+data Wording { name: Text, offers: Text, them: Text }
+
+table wording(buyer: Buyer) -> Wording {
+  :school  => Wording { name: "the school", offers: "offers", them: "it" }
+  :quarry  => Wording { name: "the quarry", offers: "offers", them: "it" }
+  :railway => Wording { name: "the railway", offers: "offers", them: "it" }
+  :guides  => Wording { name: "the mountain guides", offers: "offer", them: "them" }
+}
+
+pub fn buyer_name(buyer: Buyer) -> Text { wording(buyer).name }
+
+pub fn withheld_text(buyer: Buyer, year: Int) -> Text {
+  Wording { offers, them, .. } = wording(buyer)
+  "{buyer.label} {offers} nothing in Year {year}, since you let {them} down."
+}
+
 pub fn pairs_text(commission: Commission) -> Text {
   "{commission.pairs_made()} of {commission.buyer().pairs} pairs"
 }
 
 pub fn outcome_text(outcome: Outcome) -> Text {
   buyer = outcome.commission.buyer()
-  (name, date, pay) =
-    (buyer.label.lower_ascii(), calendar.day_text(outcome.day), dollars(outcome.pay()))
+  (name, date, pay) = (buyer_name(buyer), calendar.day_text(outcome.day), dollars(outcome.pay()))
   pairs = pairs_text(outcome.commission)
   match outcome.end() {
     :finished => "You finished all {buyer.pairs} pairs for {name} on {date}, and got {pay}."
@@ -56,11 +72,11 @@ pub fn event_text(event: Event) -> Text {
     :deed(person, deed) => deed_text(person.full_name, deed)
     :accepted(commission) => {
       buyer = commission.buyer()
-      "You agreed to make {buyer.pairs} pairs for {buyer.label.lower_ascii()}"
+      "You agreed to make {buyer.pairs} pairs for {buyer_name(buyer)}"
     }
     :made_pair(commission) => {
       buyer = commission.buyer()
-      "You made pair {commission.pairs_made()} of {buyer.pairs} for {buyer.label.lower_ascii()}"
+      "You made pair {commission.pairs_made()} of {buyer.pairs} for {buyer_name(buyer)}"
     }
     :ended(outcome) => ending_text(outcome)
   }
@@ -72,7 +88,7 @@ fn ending_text(outcome: Outcome) -> Text {
   match outcome.end() {
     :finished => "{buyer.label} paid {pay} for all {buyer.pairs} pairs"
     :missed => "{buyer.label} paid {pay}, half price, for {pairs}"
-    :cut_short => "The eviction left {buyer.label.lower_ascii()} with {pairs}, for {pay}"
+    :cut_short => "The eviction left {buyer_name(buyer)} with {pairs}, for {pay}"
   }
 }
 
@@ -89,3 +105,4 @@ pub table make_class(make: Make) -> Literal {
 expect some_of(["a", "b", "c", "d", "e"]) == "a, b, c and 2 more"
 expect dollars(12_345) == "$12,345"
 expect dollars(-60) == "−$60"
+expect Buyer.all.all(buyer => buyer_name(buyer) == buyer.label.lower_ascii())
