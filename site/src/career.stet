@@ -40,11 +40,10 @@ pub fn owed_for_promises(town: Game) -> Int {
   promises.sum(promise => promise.fee * (promise.last_day() - town.day) / days_a_year)
 }
 
-// A promised pair has a bill of $0, even if its promise has ended. You'll mend them all yourself
-// while the shop is open.
+// The promised pairs that are left in a shut shop. While it's open, you'll mend them all yourself.
 pub fn abandoned_pairs(town: Game) -> Size {
   if town.fate == :trading { return 0 }
-  town.walkers.count(walker => walker.ticket?.price == 0)
+  town.walkers.count(walker => walker.ticket is some(ticket) and ticket.is_promised())
 }
 
 // The next cobbler is paid Nick's price for each, whether or not you'd begun it.

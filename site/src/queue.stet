@@ -9,7 +9,7 @@ import ./walker { Ticket, Walker }
 pub data Job { key person: Person, ticket: Ticket, grade: Grade }
 
 fn deal_of(ticket: Ticket) -> Deal {
-  if ticket.price == 0 { :promise } else { :job }
+  if ticket.is_promised() { :promise } else { :job }
 }
 
 pub fn Job.deal(self) -> Deal { deal_of(@ticket) }

@@ -17,6 +17,16 @@ pub type Stage = waiting(picked: Grade?) | begun(grade: Grade, hours_left: Count
 // A pair of shoes in your shop. Its price is fixed when it's brought in, and paid when it's done.
 pub data Ticket { brought: Day, price: Count, stage: Stage = :waiting(none) }
 
+// A promise's fee has paid for the repair, so its bill is $0.
+fn promised_ticket(brought: Day) -> Ticket { Ticket { brought, price: 0 } }
+
+// A pair stays promised until it's mended, even if its owner's promise ends first.
+pub fn Ticket.is_promised(self) -> Bool { @price == 0 }
+
+// Whether the pair can still go to Nick, by a walkout or because you send it. A promised pair never
+// can, since his bill would be a second charge for one worn sole.
+fn Ticket.can_leave(self) -> Bool { not @is_promised() and @stage is :waiting(_) }
+
 pub type Deed =
   | brought_in
   | signed(fee: Price)
@@ -161,7 +171,7 @@ fn Walker.seek_cobbler(edit self, today: Day, quote: Quote, stick_on: StickOn) -
 
   if edit @promise is some(promise) {
     promise.was_used = true
-    @ticket = Ticket { brought: today, price: 0 }
+    @ticket = promised_ticket(today)
     return :brought_in
   }
 
@@ -172,7 +182,7 @@ fn Walker.seek_cobbler(edit self, today: Day, quote: Quote, stick_on: StickOn) -
     }
     (:promise, _, some(fee)) => {
       @sign(Promise { signed: today, fee, was_used: true })
-      @ticket = Ticket { brought: today, price: 0 }
+      @ticket = promised_ticket(today)
       :signed(fee)
     }
     else => {
@@ -182,8 +192,8 @@ fn Walker.seek_cobbler(edit self, today: Day, quote: Quote, stick_on: StickOn) -
   }
 }
 
-// The wait so far is experience too. Someone who is to pay gives up once it makes Nick the better
-// choice, unless you've begun their repair.
+// The wait so far is experience too. Someone who can leave does so once it makes Nick the better
+// choice.
 fn Walker.keep_waiting(
   edit self,
   ticket: Ticket,
@@ -192,9 +202,9 @@ fn Walker.keep_waiting(
   stick_on: StickOn,
 ) -> Deed? {
   @memory.your_wait = max(@memory.your_wait, today - ticket.brought)
-  if ticket.stage is :begun(_, _) { return none }
+  if not ticket.can_leave() { return none }
 
-  agreed = Quote { nicks: quote.nicks, job: try Price.of(ticket.price), promise: none }
+  agreed = Quote { nicks: quote.nicks, job: ticket.price, promise: none }
   if @leaning(agreed) == :job { return none }
 
   @visit_nick(quote.nicks, stick_on)
@@ -214,10 +224,7 @@ fn Walker.visit_nick(edit self, price: Price, stick_on: StickOn) {
   @paid_nick += price
 }
 
-// A promised pair has been paid for already, so Nick's bill would be a second one.
-pub fn Walker.can_be_sent(self) -> Bool {
-  @ticket is some(ticket) and ticket.stage is :waiting(_) and ticket.price > 0
-}
+pub fn Walker.can_be_sent(self) -> Bool { @ticket is some(ticket) and ticket.can_leave() }
 
 // Their memory has today's wait in it already, and being sent adds nothing to that.
 pub fn Walker.send_to_nick(edit self, price: Price, stick_on: StickOn) -> Deed? {
