@@ -9,11 +9,10 @@ import ./choice { Choice, Count, Memory, Price, Quote }
 import ./commission_laws { has_the_means, is_on_offer, went_by_its_terms }
 import ./commissions { Buyer, Commission, Commissions, Outcome }
 import ./folk { Gait, Person }
-import ./laws {
-  had_a_fair_day, had_a_fair_morning, may_be_sent, prices_on_show, was_at_most_mended, was_sent,
-}
+import ./laws { had_a_fair_day, had_a_fair_morning, prices_on_show, was_at_most_mended }
 import ./market { Lot }
-import ./orders { Deal, Order, Orders }
+import ./move_laws
+import ./orders { Order, Orders }
 import ./queue { Job }
 import ./shop { Shop, Tool }
 import ./soles { Grade, StickOn }
@@ -134,7 +133,7 @@ pub fn Game.status_of(self, quarter: Quarter) -> Status {
   if @day < due { :on_offer } else { :too_late }
 }
 
-spec fn Game.may_accept(self) -> Bool {
+pub spec fn Game.may_accept(self) -> Bool {
   @fate == :trading
     and @day <= 3_649
     and is_on_offer(@commissions, @day)
@@ -169,128 +168,18 @@ pub type Move =
   | accept_commission
   | send_to_nick(Person)
 
-spec fn Game.may_fit(self, grade: Grade) -> Bool { @fate == :trading and @shop.can_make(grade) }
-
-spec fn Game.sends(self, move: Move, walker: Walker) -> Bool {
-  @fate == :trading and move == :send_to_nick(walker.person) and may_be_sent(walker)
-}
-
 pub fn Game.play(edit self, move: Move) {
-  // No move of yours can change a memory, cut a promise short or have anyone pay you.
-  claim every i, before in old @walkers {
-    @walkers[i].memory == before.memory
-      and @walkers[i].promise == before.promise
-      and @walkers[i].paid_you == before.paid_you
-  }
-
-  // Nor can one change a sole or a bill, but for the one pair that you send to Nick.
-  claim every i, before in old @walkers {
-    if @sends(move, before) {
-      was_sent(before, @walkers[i], @nicks_price, market.nicks_stick_on(@year()))
-    } else {
-      @walkers[i].sole == before.sole
-        and @walkers[i].ticket?.price == before.ticket?.price
-        and @walkers[i].ticket?.brought == before.ticket?.brought
-        and @walkers[i].paid_nick == before.paid_nick
-    }
-  }
-
-  // Whoever holds a promise, or is owed a repair under one, is left with just what they had.
-  claim every i, before in old @walkers {
-    if before.promise is not none or before.ticket?.price == 0 {
-      @walkers[i].sole == before.sole
-        and @walkers[i].ticket?.price == before.ticket?.price
-        and @walkers[i].paid_nick == before.paid_nick
-    }
-  }
-
-  // Nobody pays twice. Whoever pays had a hole and an unpaid bill, and is left with neither.
-  claim every i, before in old @walkers {
-    after = @walkers[i]
-    if after.paid_you + after.paid_nick != before.paid_you + before.paid_nick {
-      before.sole.is_worn_through()
-        and (before.ticket?.price else 0) > 0
-        and not after.sole.is_worn_through()
-        and after.ticket is none
-    }
-  }
-
-  claim @day == old @day and @fate == old @fate and @nicks_price == old @nicks_price
-  claim @was_clear == old @was_clear
-
-  // A pick changes only its own repair, and only until that's begun, so no work is done twice.
-  claim every i, before in old @walkers {
-    stage = before.ticket?.stage
-    if move is :pick_grade(person, grade)
-        and person == before.person
-        and stage is some(:waiting(_))
-        and @may_fit(grade) {
-      @walkers[i].ticket?.stage == :waiting(grade)
-    } else if not @sends(move, before) {
-      @walkers[i].ticket?.stage == stage
-    }
-  }
-
-  // A standing order for soles stands until you give another for the same deal and gait.
-  claim every deal: Deal {
-    every gait: Gait {
-      if move is :order(:fit(its_deal, its_gait, grade))
-          and (its_deal, its_gait) == (deal, gait)
-          and @may_fit(grade) {
-        @orders.grade(deal, gait) == grade
-      } else {
-        @orders.grade(deal, gait) == (old @orders).grade(deal, gait)
-      }
-    }
-  }
-
-  // Each price and switch is as you last set it.
-  spec given = if old @fate == :trading and move is :order(order) { some(order) } else { none }
-  claim @orders.job_price
-    == (if given is some(:charge(price)) { price } else { old @orders.job_price })
-  claim @orders.takes_jobs
-    == (if given is some(:take_jobs(is_on)) { is_on } else { old @orders.takes_jobs })
-  claim @orders.offers_promise
-    == (if given is some(:offer_promise(is_on)) { is_on } else { old @orders.offers_promise })
-  claim @orders.rushes_leather
-    == (if given is some(:rush_leather(is_on)) { is_on } else { old @orders.rushes_leather })
-  claim @orders.stops_for_commissions
-    == (if given is some(:stop_for_commissions(is_on)) {
-      is_on
-    } else {
-      old @orders.stops_for_commissions
-    })
-
-  claim every gait: Gait {
-    fee = @orders.terms[Int(gait)].fee
-    if given is some(:ask_fee(its_gait, asked)) and its_gait == gait {
-      fee == asked
-    } else {
-      fee == (old @orders).terms[Int(gait)].fee
-    }
-  }
-
-  // You get what you ask for if the till covers it, and pay for what you get.
-  spec till = old @shop.books.cash
-  claim match move {
-    _ if @fate != :trading => @shop == old @shop
-    :buy_leather(lot) if lot.price(@month()) <= till =>
-      @shop.bought(old @shop, lot.pieces, [], lot.price(@month()))
-    :buy_tool(tool) if tool.price <= till and not old @shop.tools.has(tool) =>
-      @shop.bought(old @shop, 0, [tool], tool.price)
-    :accept_commission if (old self).may_accept() =>
-      @shop.bought(old @shop, -@buyer().leather, [], 0)
-    else => @shop == old @shop
-  }
-
-  // A commission begins just when you accept one that you may. No move works on one, or ends it.
-  claim @commissions.past == old @commissions.past
-  claim if move == :accept_commission and (old self).may_accept() {
-    @commissions.current?.accepted == @day and @commissions.current?.hours_done == 0
-  } else {
-    @commissions.current == old @commissions.current
-  }
-
+  claim move_laws.took_no_time(old self, self)
+  claim move_laws.kept_memories_and_promises(old self, self)
+  claim move_laws.touched_only_the_pair_sent(old self, self, move)
+  claim move_laws.left_promised_pairs_alone(old self, self)
+  claim move_laws.charged_nobody_twice(old self, self)
+  claim move_laws.changed_only_the_repair_picked(old self, self, move)
+  claim move_laws.grades_are_as_last_set(old self, self, move)
+  claim move_laws.prices_are_as_last_set(old self, self, move)
+  claim move_laws.switches_are_as_last_set(old self, self, move)
+  claim move_laws.bought_what_was_asked(old self, self, move)
+  claim move_laws.began_only_the_commission_accepted(old self, self, move)
   claim if (old self).is_in_time() { @is_in_time() }
 
   if @fate != :trading { return }

@@ -1,10 +1,8 @@
-// What a day may do to one walker, and what being sent to Nick does. game.stet proves these of
-// everyone in town.
+// What a day may do to one walker. game.stet proves these of everyone in town.
 import ./calendar { Day }
 import ./choice { Experience, Price, Quote, best_buy }
 import ./folk { Gait, Person }
 import ./orders { Orders }
-import ./soles { StickOn }
 import ./walker { Promise, Walker }
 
 // A sole with more than a day's walk left in it loses just that walk. Any other wears through, and
@@ -225,18 +223,4 @@ pub proof fn mending_keeps_a_day_fair(
 ) {
   require had_a_fair_morning(dawn, noon, day, quote) and was_at_most_mended(noon, dusk, day)
   claim had_a_fair_day(dawn, dusk, day, quote)
-}
-
-// Their shoes are in your shop with a bill to pay, and you haven't begun them.
-pub spec fn may_be_sent(walker: Walker) -> Bool {
-  ticket = walker.ticket else return false
-  ticket.price != 0 and ticket.stage is not :begun(_, _)
-}
-
-// They've left your shop on a new sole of Nick's, and have paid him for it.
-pub spec fn was_sent(before: Walker, after: Walker, price: Price, stick_on: StickOn) -> Bool {
-  after.ticket is none
-    and after.sole.make == :nicks(stick_on)
-    and after.sole.walked == 0
-    and after.paid_nick == before.paid_nick + price
 }
