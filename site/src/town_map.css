@@ -13,6 +13,12 @@
 #banner path { fill: var(--brass); stroke: var(--ink); stroke-linejoin: round; }
 #banner text { fill: var(--ink); font-size: 13px; font-weight: 700; text-anchor: middle; }
 
+/* A box lights up under the pointer. Only the ground's catches it, so a figure's hides nobody. */
+.figure, .ground { cursor: pointer; }
+.box { fill: none; pointer-events: none; }
+.ground .box { pointer-events: fill; }
+.ground:hover .box, .figure:hover .box { fill: #fffb; }
+
 .skin-0 { --skin: #f3cba8; --hair: #8c4f24; }
 .skin-1 { --skin: #8d5a3b; --hair: #231612; }
 .skin-2 { --skin: #e6b48a; --hair: #8d8782; }
@@ -20,10 +26,6 @@
 .head { fill: var(--skin); }
 .hair { fill: var(--hair); }
 .coat { fill: var(--sole); stroke: #3a221890; stroke-width: 0.8; }
-.figure, .reach { cursor: pointer; }
-.reach { fill: none; pointer-events: fill; }
-.glow { fill: none; pointer-events: none; }
-.reach:hover, .figure:hover .glow { fill: #fffb; }
 .puddle { fill: var(--rain); opacity: 0.55; }
 .umbrella { fill: #ffd23e; stroke: #6b4a12; stroke-linejoin: round; }
 .tread { stroke: #3a221830; stroke-width: 2.6; }

@@ -11,18 +11,9 @@ import ./session
 import ./soles { Grade }
 import ./words { dollars, make_class }
 
-// Who was under the middle of the finger at the last press. The browser may move a tap to a
-// neighbor, so this comes before the element that it clicks.
-var touched: Person? = none
-
 pub view TownMap() {
   live season = calendar.name_of(session.month).season
   live line = session.town.jobs().map(job => job.person)
-  live spots = Person.all.map(person => match @line.find(person) {
-    some(place) => routes.queue_spot(place, @line.size)
-    none => routes.walking_spot(person, clock.stride)
-  })
-
   live commission = session.town.commissions.current
 
   <section class="panel town" aria-label="The town">
@@ -38,16 +29,11 @@ pub view TownMap() {
       viewBox="0 0 {routes.width} {routes.height}"
       role="img"
       aria-label="The town in {@season.name}, with {@line.size} waiting at your shop{banner_label(@commission)}"
-      on.pointerdown={
-        @touched = if event.touch { person_at(event.client_x, event.client_y) } else { none }
-      }
+      on.pointerdown={note_press(event.touch, event.client_x, event.client_y)}
     >
       <text id="nicks-price" x="648" y="236">"Only {dollars(session.town.nicks_price)}!"</text>
       if @commission is some(begun) { <Banner commission={begun}/> }
-      for person in Person.all { <Reach person={person} spot={@spots[Int(person)]}/> }
-      for person in Person.all {
-        <Figure person={person} spot={@spots[Int(person)]} is_queuing={@line.has(person)}/>
-      }
+      <Crowd line={@line}/>
       <Payments/>
     </svg>
     <Legend/>
@@ -67,64 +53,86 @@ fn banner_label(commission: Commission?) -> Text {
   ", which has made {words.pairs_text(begun)} for {words.buyer_name(begun.buyer())}"
 }
 
-fn name_tag(person: Person) -> Text { "{person.full_name}, {person.trade}" }
+// How a click or a tap picks its walker is all here, from Crowd down to person_at.
+//
+// 1. It picks whoever is drawn in front at that point, and on bare ground someone close by. So each
+//    walker has two Targets, their figure and the ground round it. All the grounds are drawn before
+//    all the figures, so that none can take a click from someone who's in sight.
+// 2. A browser may move a tap to a neighbor. So whoever was under the middle of the finger comes
+//    first, and the browser's choice counts only if nobody was.
+// 3. A walker may step away between the press and the release. A Target's two empty handlers make
+//    it hold on to the press, so that it still gets the click.
+//
+// The Townsfolk table opens the same cards from the keyboard.
+view Crowd(line: [Person]) {
+  live transforms = Person.all.map(person => transform_to(match line.find(person) {
+    some(place) => routes.queue_spot(place, line.size)
+    none => routes.walking_spot(person, clock.stride)
+  }))
 
-fn person_at(x: F64, y: F64) -> Person? {
-  element = try document.element_from_point(x, y)?.closest("[data-tip]")
-  Person.all.first_where(person => element.get_attribute("data-tip") == name_tag(person))
+  for person in Person.all {
+    <Target person={person} transform={@transforms[Int(person)]} part={:ground}/>
+  }
+  for person in Person.all {
+    <Target person={person} transform={@transforms[Int(person)]} part={:figure(line.has(person))}/>
+  }
 }
 
-fn open_card(clicked: Person) { dialogs.show(:card(@touched else clicked)) }
+type Part = ground | figure(is_queuing: Bool)
 
-// The ground round a walker opens their card too. All of these lie behind all the figures, so none
-// can take a click from someone who's in sight.
-view Reach(person: Person, spot: Spot) {
-  <rect
-    class="reach"
-    x={(spot.x - 11.0).to_fixed(1)}
-    y={(spot.y - 30.0).to_fixed(1)}
-    width="22"
-    height="38"
-    rx="6"
-    data-tip={name_tag(person)}
+// This is drawn 160 times a frame. Handing it the figure as children was measured to be slower.
+view Target(person: Person, transform: Str, part: Part) {
+  <g
+    id={if part == :ground { none } else { "walker-{person.name}" }}
+    class={if part == :ground { "ground" } else { figure_class(person) }}
+    class.queuing={part == :figure(true)}
+    transform={transform}
+    data-person={person.name}
+    data-tip="{person.full_name}, {person.trade}"
     role="presentation"
     on.pointerdown={}
     on.pointermove={}
-    on.click={open_card(person)}
-  />
+    on.click={dialogs.show(:card(@under_finger else person))}
+  >
+    <rect class="box" x="-11" y="-30" width="22" height="38" rx="6"/>
+    if part is :figure(is_queuing) { <Figure person={person} is_queuing={is_queuing}/> }
+  </g>
 }
 
-// The Townsfolk table opens the same cards from the keyboard. Here and in Reach, the two empty
-// handlers hold on to a press, so that it's a click even if the walker moves on meanwhile.
-view Figure(person: Person, spot: Spot, is_queuing: Bool) {
+var under_finger: Person? = none
+
+// The map calls this for every press, on a Target or not.
+fn note_press(is_touch: Bool, x: F64, y: F64) {
+  @under_finger = if is_touch { person_at(x, y) } else { none }
+}
+
+fn person_at(x: F64, y: F64) -> Person? {
+  target = try document.element_from_point(x, y)?.closest("[data-person]")
+  Person.from_name(try target.get_attribute("data-person"))
+}
+
+fn transform_to(spot: Spot) -> Text { "translate({spot.x.to_fixed(1)} {spot.y.to_fixed(1)})" }
+
+fn figure_class(person: Person) -> HtmlName {
+  "figure {make_class(session.town.walker(person).sole.make)} skin-{Int(person) * 7 % 4}"
+}
+
+view Figure(person: Person, is_queuing: Bool) {
   live sole = session.town.walker(person).sole
   live has_promise = session.town.walker(person).promise is not none
   live is_mid_step = not is_queuing and routes.is_mid_step(person, clock.stride)
 
-  <g
-    id="walker-{person.name}"
-    class="figure {make_class(@sole.make)} skin-{Int(person) * 7 % 4}"
-    class.queuing={is_queuing}
-    transform="translate({spot.x.to_fixed(1)} {spot.y.to_fixed(1)})"
-    data-tip={name_tag(person)}
-    role="presentation"
-    on.pointerdown={}
-    on.pointermove={}
-    on.click={open_card(person)}
-  >
-    <rect class="glow" x="-11" y="-30" width="22" height="38" rx="6"/>
-    if is_queuing {
-      <ellipse class="puddle" cy="1" rx="9" ry="3.5"/>
-    } else {
-      <path class="tread" d="M-8 4h16"/>
-      <path class="tread left" d="M-8 4h{F64(@sole.percent_left() * 16) / 100.0}"/>
-    }
-    <path class="legs" d={if @is_mid_step { "M-1-8L-4 0M1-8L4 0" } else { "M-1.5-8V0M1.5-8V0" }}/>
-    <path class="coat" d="M-6-6Q-6-19 0-19T6-6Z"/>
-    <circle class="head" cy="-22" r="4.2"/>
-    <path class="hair" d="M-4.4-22.5a4.4 4.4 0 0 1 8.8 0q-5-3-8.8 0"/>
-    if @has_promise { <Umbrella/> }
-  </g>
+  if is_queuing {
+    <ellipse class="puddle" cy="1" rx="9" ry="3.5"/>
+  } else {
+    <path class="tread" d="M-8 4h16"/>
+    <path class="tread left" d="M-8 4h{F64(@sole.percent_left() * 16) / 100.0}"/>
+  }
+  <path class="legs" d={if @is_mid_step { "M-1-8L-4 0M1-8L4 0" } else { "M-1.5-8V0M1.5-8V0" }}/>
+  <path class="coat" d="M-6-6Q-6-19 0-19T6-6Z"/>
+  <circle class="head" cy="-22" r="4.2"/>
+  <path class="hair" d="M-4.4-22.5a4.4 4.4 0 0 1 8.8 0q-5-3-8.8 0"/>
+  if @has_promise { <Umbrella/> }
 }
 
 // Each one floats up and fades as it first appears, unless it came with a saved game.
